@@ -1,0 +1,57 @@
+const all_open: Valves = [fully_open; room_count]
+
+fn flows(valves: Valves, pump: PumpSpeed) -> List<Int> {
+  List.filled_by(room_count, room => flow(valves, pump, room))
+}
+
+fn with_valve(valves: Valves, room: Room, valve: Valve) -> Valves {
+  var changed = valves
+  changed[room] = valve
+  changed
+}
+
+test "with every valve open, each room gets less than the one before it" {
+  shares = flows(all_open, each(1..=top_speed))
+  for room in 1..room_count { expect shares[room] < shares[room - 1] }
+  expect shares[0] > 4 * shares[11]
+}
+
+test "shutting a valve gives every other room more, though the pump moves less in all" {
+  shut = each(0..room_count)
+  before = flows(all_open, 3)
+  after = flows(with_valve(all_open, shut, 0), 3)
+  for room in 0..room_count {
+    expect if room == shut { after[room] == 0 } else { after[room] > before[room] }
+  }
+
+  expect after.sum() < before.sum()
+}
+
+test "closing a valve by a notch takes water only from its own room" (
+  valves: Valves,
+  pump: PumpSpeed,
+  closed: Room,
+) {
+  if valves[closed] == 0 { return }
+  before = flows(valves, pump)
+  after = flows(with_valve(valves, closed, valves[closed] - 1), pump)
+  for room in 0..room_count {
+    expect if room == closed { after[room] < before[room] } else { after[room] >= before[room] }
+  }
+}
+
+// This checks the answer against the physics, and not against the way that it was worked out.
+test "on each way round the loop, the drops in pressure add up to the pump's" (
+  valves: Valves,
+  pump: PumpSpeed,
+) {
+  shares = flows(valves, pump)
+  pump_pressure = F64(pump * drive_per_speed).powi(2)
+  var lost_in_pipes = 0.0
+  for room in 0..room_count {
+    lost_in_pipes += (F64(shares[room..].sum() * flow_scale) / F64(pipe)).powi(2)
+    if valves[room] == 0 { continue }
+    lost_in_valve = (F64(shares[room] * flow_scale) / F64(valve_openings[valves[room]])).powi(2)
+    expect ((lost_in_pipes + lost_in_valve) / pump_pressure - 1.0).abs() < 0.002
+  }
+}
