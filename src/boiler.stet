@@ -1,0 +1,42 @@
+// The oil burner, and the fuel that the boiler room uses.
+import ./clock { seconds_per_tick }
+import ./degrees { Reading }
+import ./pipes { PumpSpeed }
+
+// How hard the burner is firing, in percent.
+pub type Fire = Int where 0 <= it <= 100
+
+// The thermostat asks for 21°. The burner is flat out a degree below that, and off a degree above.
+const off_from = 220
+const fire_per_tenth = 5
+
+pub fn fire_for(thermostat: Reading) -> Fire {
+  ((off_from - thermostat) * fire_per_tenth).clamp(0, 100)
+}
+
+// Milliliters of oil in one tick.
+const oil_at_full_fire = 300
+
+pub fn burner_oil(fire: Fire) -> Int { oil_at_full_fire * fire / 100 }
+
+// The power is out, so the pump runs from a generator on the same tank. Its thirst grows as the
+// cube of its speed.
+pub table pump_oil(speed: PumpSpeed) -> Int {
+  1 => 1
+  2 => 4
+  3 => 13
+  4 => 32
+  5 => 62
+}
+
+const joules_per_milliliter = 36_000.0
+
+// The heat that reaches the water. The hotter that is, the more goes up the chimney.
+pub fn watts_into_water(fire: Fire, water_celsius: F64) -> F64 {
+  efficiency = 0.98 - 0.002 * water_celsius
+  F64(burner_oil(fire)) * joules_per_milliliter / F64(seconds_per_tick) * efficiency
+}
+
+expect fire_for(-50) == 100 and fire_for(200) == 100 and fire_for(210) == 50
+expect fire_for(219) == 5 and fire_for(220) == 0 and fire_for(300) == 0
+expect watts_into_water(0, 60.0) == 0.0 and watts_into_water(100, 90.0).round() == 24_000.0
