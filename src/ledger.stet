@@ -1,0 +1,75 @@
+// The caretaker's records for a stretch of time: each room's troubles, and the oil that was burned.
+import ./plan { Room, room_count }
+import ./resident { Comfort, Resident }
+
+pub data Record {
+  cold_ticks: Int = 0,
+  hot_ticks: Int = 0,
+  window_ticks: Int = 0,
+  complaints: Int = 0,
+}
+
+pub fn Record.uncomfortable_ticks(self) -> Int { @cold_ticks + @hot_ticks }
+
+// Oil is in milliliters.
+pub type Ledger {
+  pub readonly rooms: [Record; room_count] = [Record {}; room_count],
+  pub readonly complaints: Int = 0,
+  pub readonly burner_oil: Int = 0,
+  pub readonly pump_oil: Int = 0,
+}
+  // The complaint total is exactly the sum of the room-by-room records.
+  claim @complaints == @rooms.sum(record => record.complaints)
+
+pub fn Ledger.new() -> Ledger { Ledger {} }
+
+// Writes down one tick in one room.
+pub fn Ledger.note_room(edit self, room: Room, comfort: Comfort, resident: Resident) {
+  match comfort {
+    :too_cold => @rooms[room].cold_ticks += 1
+    :too_hot => @rooms[room].hot_ticks += 1
+    :comfortable => {}
+  }
+
+  if resident.has_window_open { @rooms[room].window_ticks += 1 }
+  if resident.is_complaining {
+    @rooms[room].complaints += 1
+    @complaints += 1
+  }
+}
+
+pub fn Ledger.note_oil(edit self, burner: Int, pump: Int) {
+  @burner_oil += burner
+  @pump_oil += pump
+}
+
+pub fn Ledger.oil(self) -> Int { @burner_oil + @pump_oil }
+
+// All of the rooms together.
+pub fn Ledger.total(self) -> Record {
+  Record {
+    cold_ticks: @rooms.sum(record => record.cold_ticks),
+    hot_ticks: @rooms.sum(record => record.hot_ticks),
+    window_ticks: @rooms.sum(record => record.window_ticks),
+    complaints: @complaints,
+  }
+}
+
+test "each tick goes in its own room's record, and in the total" {
+  var ledger = Ledger.new()
+  ledger.note_room(0, :too_hot, Resident { has_window_open: true, is_complaining: true })
+  ledger.note_room(0, :comfortable, Resident { has_window_open: true })
+  ledger.note_room(11, :too_cold, Resident {})
+  ledger.note_room(11, :too_cold, Resident { is_complaining: true })
+  expect ledger.rooms[0] == Record { hot_ticks: 1, window_ticks: 2, complaints: 1 }
+  expect ledger.rooms[11] == Record { cold_ticks: 2, complaints: 1 }
+  expect ledger.total() == Record { cold_ticks: 2, hot_ticks: 1, window_ticks: 2, complaints: 2 }
+  expect ledger.total().uncomfortable_ticks() == 3
+}
+
+test "the burner's oil and the pump's add up" {
+  var ledger = Ledger.new()
+  ledger.note_oil(300, 13)
+  ledger.note_oil(150, 4)
+  expect ledger.burner_oil == 450 and ledger.pump_oil == 17 and ledger.oil() == 467
+}
