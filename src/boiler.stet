@@ -15,7 +15,7 @@ pub fn fire_for(thermostat: Reading) -> Fire {
 }
 
 // Milliliters of oil in one tick.
-const oil_at_full_fire = 300
+const oil_at_full_fire = 260
 
 pub fn burner_oil(fire: Fire) -> Int { oil_at_full_fire * fire / 100 }
 
@@ -39,4 +39,4 @@ pub fn watts_into_water(fire: Fire, water_celsius: F64) -> F64 {
 
 expect fire_for(-50) == 100 and fire_for(200) == 100 and fire_for(210) == 50
 expect fire_for(219) == 5 and fire_for(220) == 0 and fire_for(300) == 0
-expect watts_into_water(0, 60.0) == 0.0 and watts_into_water(100, 90.0).round() == 24_000.0
+expect watts_into_water(0, 60.0) == 0.0 and watts_into_water(100, 90.0).round() == 20_800.0

@@ -45,9 +45,9 @@ fn outdoor_conductance(room: Room, weather: Weather, is_window_open: Bool) -> F6
     :south => max(-weather.from_north, 0.0)
   }
 
-  end_wall = if plan.east_neighbor(room) is none { 5.0 + 0.4 * weather.from_east } else { 0.0 }
+  end_wall = if plan.east_neighbor(room) is none { 4.0 + 0.3 * weather.from_east } else { 0.0 }
   window = if is_window_open { 55.0 + onto_window } else { 0.0 }
-  33.0 + 0.6 * onto_window + end_wall + window
+  32.0 + 0.45 * onto_window + end_wall + window
 }
 
 fn hall_outdoor_conductance(weather: Weather) -> F64 { 35.0 + weather.wind_speed() }

@@ -20,7 +20,7 @@ pub type Valves = [Valve; room_count]
 pub type PumpSpeed = Int where 1 <= it <= top_speed
 
 // The opening of one length of pipe, out and back.
-const pipe = 40_000
+const pipe = 32_000
 
 // Each notch passes about a third more than the one below, so all of them are useful.
 const valve_openings = [0, 650, 850, 1100, 1450, 1900, 2500, 3300, 4400, 6000]

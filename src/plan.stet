@@ -11,6 +11,9 @@ pub type Room = Int where 0 <= it < room_count
 
 pub type Side = north | south
 
+// Somewhere that the thermostat can hang.
+pub type Place = hall | room(Room)
+
 pub fn number(room: Room) -> Int { 101 + room }
 
 pub fn side(room: Room) -> Side {

@@ -1,0 +1,92 @@
+// The whole building as the storm passes, one tick at a time.
+import arrays
+import ./boiler { Fire }
+import ./clock { Tick, storm_ticks, ticks_per_day }
+import ./degrees { Reading }
+import ./heat { Conditions, RoomConditions, Temperatures }
+import ./ledger { Ledger }
+import ./pipes { PumpSpeed, Valves }
+import ./plan { Place, Room, room_count }
+import ./resident { Resident }
+import ./weather
+
+// All that the caretaker can change. The defaults are how the last one left things.
+pub data Controls {
+  valves: Valves = [pipes.fully_open; room_count],
+  pump: PumpSpeed = 2,
+  thermostat: Place = :room(11),
+}
+
+pub fn Controls.flow(self, room: Room) -> Int { pipes.flow(@valves, @pump, room) }
+
+pub type Dorm {
+  pub controls: Controls,
+  pub readonly now: Tick = 0,
+  pub readonly temperatures: Temperatures,
+  pub readonly residents: [Resident; room_count] = [Resident {}; room_count],
+  pub readonly today: Ledger = Ledger.new(),
+  // One for each day that has ended.
+  pub readonly reports: List<Ledger> = [],
+  pub readonly whole_storm: Ledger = Ledger.new(),
+}
+
+// The heat has been on for a while, so the near rooms start out warmer.
+pub fn Dorm.new(controls: Controls = Controls {}) -> Dorm {
+  rooms: [F64; room_count] = arrays.filled_by(room => 23.5 - 0.35 * F64(room))
+  Dorm { controls, temperatures: Temperatures { rooms, hall: 21.0, water: 60.0 } }
+}
+
+pub fn Dorm.is_over(self) -> Bool { @now == storm_ticks }
+
+pub fn Dorm.reading(self, place: Place) -> Reading {
+  degrees.reading(match place {
+    :hall => @temperatures.hall
+    :room(room) => @temperatures.rooms[room]
+  })
+}
+
+pub fn Dorm.fire(self) -> Fire { boiler.fire_for(@reading(@controls.thermostat)) }
+
+fn Dorm.conditions(self) -> Conditions {
+  Conditions {
+    weather: weather.at(@now),
+    fire: @fire(),
+    rooms: arrays.filled_by(room => RoomConditions {
+      flow: @controls.flow(room),
+      is_window_open: @residents[room].has_window_open,
+      is_door_propped: @residents[room].has_door_propped,
+    }),
+  }
+}
+
+pub fn Dorm.tick(edit self) {
+  require not @is_over()
+
+  @burn_oil()
+  for room in 0..room_count { @let_resident_react(room) }
+  @temperatures = @temperatures.after_tick(@conditions())
+  @now += 1
+  if @now % ticks_per_day == 0 { @reports.push(replace(edit @today, Ledger.new())) }
+}
+
+fn Dorm.burn_oil(edit self) {
+  burner = boiler.burner_oil(@fire())
+  pump = boiler.pump_oil(@controls.pump)
+  @today.note_oil(burner, pump)
+  @whole_storm.note_oil(burner, pump)
+}
+
+fn Dorm.let_resident_react(edit self, room: Room) {
+  reading = @reading(:room(room))
+  reacted = @residents[room].reacting_to(reading, resident.habits(room))
+  @residents[room] = reacted
+  @today.note_room(room, resident.comfort(reading), reacted)
+  @whole_storm.note_room(room, resident.comfort(reading), reacted)
+}
+
+// Returns the records of a whole storm in which nobody touches these controls.
+pub fn left_alone(controls: Controls) -> Ledger {
+  var dorm = Dorm.new(controls)
+  while not dorm.is_over() { dorm.tick() }
+  dorm.whole_storm
+}

@@ -1,0 +1,119 @@
+import ./pipes { Valve }
+
+const balanced = Controls {
+  valves: [3, 3, 4, 3, 4, 4, 5, 4, 5, 5, 7, 6],
+  pump: 3,
+  thermostat: :hall,
+}
+
+// Wednesday morning, when the north gale is at its height.
+const height_of_storm = 480
+
+fn dorm_at(now: Tick, controls: Controls) -> Dorm {
+  var dorm = Dorm.new(controls)
+  while dorm.now < now { dorm.tick() }
+  dorm
+}
+
+test "left alone, the near rooms overheat and open their windows, while the far rooms freeze" {
+  records = left_alone(Controls {}).rooms
+  for near in records[..4] {
+    expect near.hot_ticks > 100 and near.window_ticks > 100 and near.cold_ticks == 0
+  }
+
+  for far in records[10..] {
+    expect far.cold_ticks > 500 and far.hot_ticks == 0 and far.complaints > 10
+  }
+}
+
+test "open windows make the far rooms colder still" {
+  var nailed_shut = Dorm.new()
+  while nailed_shut.now < height_of_storm {
+    var conditions = nailed_shut.conditions()
+    for edit room in conditions.rooms { room.is_window_open = false }
+    next = nailed_shut.temperatures.after_tick(conditions)
+    nailed_shut.tick()
+    nailed_shut.temperatures = next
+  }
+
+  as_it_is = dorm_at(height_of_storm, Controls {})
+  for room in 8..room_count {
+    expect as_it_is.reading(:room(room)) < nailed_shut.reading(:room(room)) - 10
+  }
+}
+
+test "balanced valves end nearly all of the discomfort, on less fuel" {
+  before = left_alone(Controls {})
+  after = left_alone(balanced)
+  expect after.total().uncomfortable_ticks() * 20 < before.total().uncomfortable_ticks()
+  expect after.complaints == 0 and after.oil() * 100 < before.oil() * 85
+}
+
+test "a caretaker who also follows the wind, on a round every four hours, keeps everyone comfortable" {
+  var dorm = Dorm.new(balanced)
+  while not dorm.is_over() {
+    dorm.tick()
+    if dorm.now % 40 != 0 { continue }
+    for room in 0..room_count {
+      reading = dorm.reading(:room(room))
+      edit valve = dorm.controls.valves[room]
+      if reading > 230 and valve > 1 { valve -= 1 }
+      if reading < 205 and valve < pipes.fully_open { valve += 1 }
+    }
+  }
+
+  expect dorm.whole_storm.total().uncomfortable_ticks() == 0
+}
+
+test "neither the pump nor the thermostat can do the valves' job" {
+  set_time_limit(120s)
+  thermostat: Place = each(:hall, :room(0), :room(5), :room(7), :room(11))
+  records = left_alone(Controls { pump: each(1..=pipes.top_speed), thermostat })
+  expect records.total().uncomfortable_ticks() > 1500
+}
+
+test "a thermostat in a hot room stops the boiler, however cold the others are" {
+  var dorm = Dorm.new(Controls { thermostat: :room(3) })
+  dorm.temperatures = Temperatures { rooms: [5.0; room_count], hall: 5.0, water: 10.0 }
+  dorm.temperatures.rooms[3] = 22.0
+  dorm.tick()
+  expect dorm.today.burner_oil == 0 and dorm.temperatures.water <= 10.0
+}
+
+test "a thermostat in a cold hall runs the boiler flat out, however hot everything else is" {
+  var dorm = Dorm.new(Controls { thermostat: :hall })
+  dorm.temperatures = Temperatures { rooms: [35.0; room_count], hall: 20.0, water: 95.0 }
+  dorm.tick()
+  expect dorm.today.burner_oil == 260
+}
+
+test "there's a report each morning, and a fresh page after it" {
+  expect dorm_at(239, Controls {}).reports.is_empty()
+  morning = dorm_at(240, Controls {})
+  expect morning.reports == [morning.whole_storm] and morning.today == Ledger.new()
+  expect dorm_at(storm_ticks, Controls {}).reports.size == 5
+}
+
+test "whatever the caretaker does, the records agree with what happened" (shifts: [Controls; 4]) {
+  set_time_limit(120s)
+  var dorm = Dorm.new(), complaints = [0; room_count], uncomfortable = [0; room_count]
+  while not dorm.is_over() {
+    dorm.controls = shifts[dorm.now * shifts.size / storm_ticks]
+    readings = List.filled_by(room_count, room => dorm.reading(:room(room)))
+    dorm.tick()
+    for room, reading in readings {
+      expect -230 <= reading <= 950
+      if not (180 <= reading <= 240) { uncomfortable[room] += 1 }
+      if dorm.residents[room].is_complaining { complaints[room] += 1 }
+    }
+  }
+
+  expect dorm.whole_storm.complaints == complaints.sum()
+  expect dorm.whole_storm.oil() == dorm.reports.sum(day => day.oil())
+  for room, record in dorm.whole_storm.rooms {
+    expect record.complaints == complaints[room]
+      and record.uncomfortable_ticks() == uncomfortable[room]
+    expect dorm.reports.sum(day => day.rooms[room].complaints) == complaints[room]
+    expect dorm.reports.sum(day => day.rooms[room].uncomfortable_ticks()) == uncomfortable[room]
+  }
+}
