@@ -1,5 +1,7 @@
 // The state of the interface, and what the caretaker can do to it. It knows nothing of the screen.
+import ./clock
 import ./dorm { Dorm }
+import ./news
 import ./pipes { PumpSpeed, Valve }
 import ./plan { Place, Room }
 
@@ -18,6 +20,8 @@ pub type App {
   column: Column = 0,
   pub readonly pace: Pace = :normal,
   pub readonly is_paused: Bool = true,
+  // Everything that has happened in this storm, oldest first.
+  pub readonly news: List<news.Item> = [],
 }
 
 pub fn App.new() -> App { App { dorm: Dorm.new() } }
@@ -53,5 +57,26 @@ pub fn App.change_pace(edit self) { @pace = @pace.next }
 pub fn App.is_running(self) -> Bool { not @is_paused and not @dorm.is_over() }
 
 pub fn App.tick(edit self) {
-  if @is_running() { @dorm.tick() }
+  if not @is_running() { return }
+  before = @dorm
+  @dorm.tick()
+  for room, resident in @dorm.residents {
+    for deed in news.deeds(before.residents[room], resident) {
+      @news.push(news.Item { at: before.now, room, reading: before.reading(:room(room)), deed })
+    }
+  }
+}
+
+// A complaint is over in a tick, so the screen goes on showing it for an hour.
+fn App.is_fresh_complaint(self, item: news.Item) -> Bool {
+  item.deed is :complains and @dorm.now - item.at <= clock.ticks_per_hour
+}
+
+pub fn App.has_just_complained(self, room: Room) -> Bool {
+  @news.any(item => item.room == room and @is_fresh_complaint(item))
+}
+
+// The latest news, except that a door or a window doesn't push a fresh complaint aside.
+pub fn App.headline(self) -> news.Item? {
+  @news.last_where(item => @is_fresh_complaint(item)) else @news.last()
 }

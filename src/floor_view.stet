@@ -39,6 +39,7 @@ const walls = [
   "            └──────────┴──────────┴──────────┴──────────┴──────────┴──────────┘",
 ]
 
+const alarm = Style { color: :numbered(16), background: :numbered(226), bold: true }
 const supply_color = tui.Color.numbered(160)
 const return_color = tui.Color.numbered(25)
 
@@ -125,6 +126,8 @@ fn draw_room(edit frame: Frame, app: App, room: Room) {
   for row, line in lines {
     frame.put(left, top + 1 + row, line.pad_end(room_width), style)
   }
+
+  if app.has_just_complained(room) { frame.put(left + 6, top + 1, " !! ", alarm) }
 
   title = "{plan.number(room)} {resident.habits(room).name}"
   draw_title(edit frame, app, :room(room), left, top, title.pad_end(room_width))

@@ -45,6 +45,8 @@ pub fn Ledger.note_oil(edit self, burner: Int, pump: Int) {
 
 pub fn Ledger.oil(self) -> Int { @burner_oil + @pump_oil }
 
+pub fn liters_text(oil: Int) -> Text { "{(F64(oil) / 1000.0).to_fixed(1)} L" }
+
 // All of the rooms together.
 pub fn Ledger.total(self) -> Record {
   Record {

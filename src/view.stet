@@ -2,14 +2,19 @@
 import extra/term_ui as ui
 import extra/tui { Style }
 import ./app { App }
-import ./clock
+import ./clock { hours_text }
 import ./floor_view
+import ./ledger { Ledger, liters_text }
+import ./plan
 
 // This runs again after every key or timer, so it changes the state only inside a handler.
 pub fn show(edit app: App) {
   ui.column(width: :fixed(floor_view.width), () => {
     title_bar(app)
     ui.canvas(height: :fixed(floor_view.height), (edit frame) => floor_view.draw(edit frame, app))
+    ui.label(" {selection_line(app)}", style: Style { bold: true })
+    ui.label(" {today_line(app.dorm.today)}")
+    news_line(app)
     ui.label(" arrows select   + - or 0-9 valve   [ ] pump   t thermostat here", style: faint)
     ui.label(" space run/pause   f fast   q quit", style: faint)
   })
@@ -34,6 +39,30 @@ fn title_bar(app: App) {
     ui.label(" Dormitory in a Blizzard", style: Style { bold: true }, width: :fixed(33))
     ui.label("{clock.weekday(now)} {clock.time_of_day(now)}", width: :fill)
     ui.label("{state} ")
+  })
+}
+
+fn selection_line(app: App) -> Text {
+  :room(room) = app.selected() else return "The hall has no radiator, but the bare pipes warm it."
+  dorm = app.dorm
+  watts = dorm.temperatures.radiator_watts(room, dorm.controls.flow(room))
+  record = dorm.today.rooms[room]
+  "{plan.number(room)}: radiator {watts.to_fixed(0)} W. Today {hours_text(record.cold_ticks)} h cold, "
+    + "{hours_text(record.hot_ticks)} h hot, {complaints_text(record.complaints)}."
+}
+
+fn today_line(today: Ledger) -> Text {
+  hours = hours_text(today.total().uncomfortable_ticks())
+  "Building today: {liters_text(today.oil())} of oil, {hours} uncomfortable hours, "
+    + "{complaints_text(today.complaints)}."
+}
+
+fn complaints_text(count: Int) -> Text { count.with_noun("complaint", "complaints") }
+
+fn news_line(app: App) {
+  latest = app.headline() else return ui.label(" All quiet so far.")
+  ui.label(" {latest.sentence()}", style: Style {
+    color: if latest.deed is :complains { :yellow } else { :usual },
   })
 }
 

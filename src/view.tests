@@ -104,3 +104,21 @@ test "open windows and propped doors are drawn" {
     == residents.count(resident => resident.has_door_propped)
     > 0
 }
+
+test "a complaint is marked on the plan, told in the news and counted" {
+  var game = after("0f ")
+  expect game.screen().contains("All quiet")
+  while game.app.dorm.today.rooms[0].complaints == 0 { game.wait(60ms) }
+  screen = game.screen()
+  expect screen.contains(" !! ") and game.app.has_just_complained(0)
+  expect screen.contains("101: radiator 0 W. Today 3.0 h cold, 0.0 h hot, 1 complaint.")
+  expect screen.contains("Ada in 101") and screen.contains("complains: ")
+  game.wait(600ms)
+  expect not game.app.has_just_complained(0)
+}
+
+test "the news has every complaint that the records do" {
+  var game = after("0f ")
+  game.wait(12s)
+  expect game.app.news.count(item => item.deed is :complains) == game.app.dorm.today.complaints > 0
+}
