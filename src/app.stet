@@ -14,11 +14,15 @@ pub table Pace | tick_length: Duration | next: Pace {
   fast         | 60ms                  | :normal
 }
 
+// What's in front of the floor plan. Time stands still while anything is.
+pub type Page = report(day: Size) | summary
+
 pub type App {
   pub readonly dorm: Dorm,
   row: Row = 0,
   column: Column = 0,
   pub readonly pace: Pace = :normal,
+  pub readonly page: Page? = none,
   pub readonly is_paused: Bool = true,
   // Everything that has happened in this storm, oldest first.
   pub readonly news: List<news.Item> = [],
@@ -54,7 +58,7 @@ pub fn App.toggle_pause(edit self) { @is_paused = not @is_paused }
 
 pub fn App.change_pace(edit self) { @pace = @pace.next }
 
-pub fn App.is_running(self) -> Bool { not @is_paused and not @dorm.is_over() }
+pub fn App.is_running(self) -> Bool { @page is none and not @is_paused and not @dorm.is_over() }
 
 pub fn App.tick(edit self) {
   if not @is_running() { return }
@@ -65,6 +69,35 @@ pub fn App.tick(edit self) {
       @news.push(news.Item { at: before.now, room, reading: before.reading(:room(room)), deed })
     }
   }
+
+  // The game stays paused after the report, so that there's time to act on it.
+  if @dorm.reports.size > before.reports.size {
+    @is_paused = true
+    @show_latest_report()
+  }
+}
+
+pub fn App.show_latest_report(edit self) {
+  if Size.of(@dorm.reports.size - 1) is some(day) { @page = :report(day) }
+}
+
+// Goes to an earlier or a later report. Once the storm is over, the summary follows the last one.
+pub fn App.turn_page(edit self, by: Int) {
+  position = match @page {
+    some(:report(day)) => day + by
+    some(:summary) => @dorm.reports.size + by
+    else => return
+  }
+
+  if 0 <= position < @dorm.reports.size {
+    @page = :report(position)
+  } else if position == @dorm.reports.size and @dorm.is_over() {
+    @page = :summary
+  }
+}
+
+pub fn App.close_page(edit self) {
+  @page = if @page is some(:report(day)) and day == clock.storm_days - 1 { :summary } else { none }
 }
 
 // A complaint is over in a tick, so the screen goes on showing it for an hour.

@@ -1,11 +1,12 @@
 // What the screen shows, and what each key does.
 import extra/term_ui as ui
 import extra/tui { Style }
-import ./app { App }
+import ./app { App, Page }
 import ./clock { hours_text }
 import ./floor_view
 import ./ledger { Ledger, liters_text }
 import ./plan
+import ./report_view
 
 // This runs again after every key or timer, so it changes the state only inside a handler.
 pub fn show(edit app: App) {
@@ -16,11 +17,12 @@ pub fn show(edit app: App) {
     ui.label(" {today_line(app.dorm.today)}")
     news_line(app)
     ui.label(" arrows select   + - or 0-9 valve   [ ] pump   t thermostat here", style: faint)
-    ui.label(" space run/pause   f fast   q quit", style: faint)
+    ui.label(" space run/pause   f fast   r reports   q quit", style: faint)
   })
 
   plan_keys(edit app)
   if app.is_running() and ui.every("tick", app.pace.tick_length) { app.tick() }
+  if app.page is some(page) { page_dialog(edit app, page) }
 }
 
 const faint = Style { dim: true }
@@ -66,6 +68,27 @@ fn news_line(app: App) {
   })
 }
 
+fn page_dialog(edit app: App, page: Page) {
+  title = match page {
+    :report(day) => report_view.morning_title(day)
+    :summary => "The whole storm"
+  }
+
+  ui.dialog("page", title, width: :fixed(78), () => {
+    match page {
+      :report(day) => report_view.morning(app.dorm, day)
+      :summary => report_view.summary(app.dorm.whole_storm)
+    }
+
+    ui.label("")
+    ui.label("enter go on   ← → other reports   q quit", style: faint)
+    if ui.is_pressed(:left) { app.turn_page(-1) }
+    if ui.is_pressed(:right) { app.turn_page(1) }
+    if ui.is_pressed(:enter) or ui.is_pressed(:escape) { app.close_page() }
+    if ui.is_pressed(:char('q')) { ui.quit() }
+  })
+}
+
 fn plan_keys(edit app: App) {
   if ui.is_pressed(:left) { app.move_selection(-1, 0) }
   if ui.is_pressed(:right) { app.move_selection(1, 0) }
@@ -86,5 +109,6 @@ fn plan_keys(edit app: App) {
   if ui.is_pressed(:char('t')) { app.move_thermostat() }
   if ui.is_pressed(:char(' ')) { app.toggle_pause() }
   if ui.is_pressed(:char('f')) { app.change_pace() }
+  if ui.is_pressed(:char('r')) { app.show_latest_report() }
   if ui.is_pressed(:char('q')) { ui.quit() }
 }

@@ -122,3 +122,92 @@ test "the news has every complaint that the records do" {
   game.wait(12s)
   expect game.app.news.count(item => item.deed is :complains) == game.app.dorm.today.complaints > 0
 }
+
+// Runs the clock until a report stops it. It skips the drawing, which is most of the work.
+fn Game.run_to_morning(edit self) {
+  if @app.page is not none { @press("\r") }
+  @press(" ")
+  while @app.is_running() { @app.tick() }
+}
+
+fn finished_game(keys: Str) -> Game {
+  var game = after(keys)
+  for _ in 0..5 { game.run_to_morning() }
+  game
+}
+
+// The numbers in the table's row that has this title, in tenths for the hours.
+fn row_numbers(screen: Str, title: Str) -> List<Int> {
+  line =
+    screen.lines().first_where(each => each.contains("│ {title} ")) else panic("no row {title}")
+  line.replace(".", "")
+    .words()
+    .filter_map(word => word.to_int())
+    .last_items(4)
+    .map(number => number)
+}
+
+fn expect_rows_to_add_up(screen: Str, records: Ledger) {
+  rows = List.filled_by(12, room => row_numbers(screen, "{101 + room}"))
+  for room, record in records.rooms {
+    expect rows[room]
+      == [record.cold_ticks, record.hot_ticks, record.window_ticks, record.complaints]
+  }
+
+  totals = List.filled_by(4, column => rows.sum(row => row[column]))
+  expect row_numbers(screen, "Total") == totals
+  hours = hours_text(totals[0] + totals[1])
+  expect screen.contains("Uncomfortable hours {hours}   Complaints {totals[3]} ")
+  expect screen.contains("Fuel burned {liters_text(records.burner_oil + records.pump_oil)} ")
+  expect not screen.contains("…")
+}
+
+test "the morning report stops the clock, and the game is paused after it" {
+  var game = after("rf ")
+  game.wait(16s)
+  expect game.screen().contains("Tuesday morning: day 1 of 5") and game.app.dorm.now == 240
+  expect game.screen().contains("Forecast: A blizzard from the north")
+  game.press("0 \r")
+  expect game.screen().contains("PAUSED") and game.app.dorm.controls.valves[0] == 9
+  game.press("r")
+  expect game.app.page == :report(0)
+}
+
+test "the totals on each report are the sums of its rows" {
+  var game = after(each("", "t", "0{right}0[", "{down}t]]]"))
+  for day in 0..5 {
+    game.run_to_morning()
+    expect_rows_to_add_up(game.screen(), game.app.dorm.reports[day])
+  }
+
+  game.press("\r")
+  expect game.screen().contains("The whole storm")
+  expect_rows_to_add_up(game.screen(), game.app.dorm.whole_storm)
+}
+
+test "the arrows go through the reports that there are" {
+  var game = Game.new()
+  for _ in 0..2 { game.run_to_morning() }
+  game.press(right)
+  expect game.app.page == :report(1)
+  game.press(left + left)
+  expect game.app.page == :report(0)
+
+  game = finished_game("")
+  game.press(right + right)
+  expect game.app.page == :summary
+  game.press(left)
+  expect game.app.page == :report(4)
+}
+
+test "a game that's left alone matches the summary's comparison, and then time stops" {
+  var game = finished_game("")
+  game.press("\r")
+  records = game.app.dorm.whole_storm
+  hours = hours_text(records.total().uncomfortable_ticks())
+  expect game.screen()
+    .contains("Left alone: {liters_text(records.oil())}, {hours} hours, {records.complaints} ")
+  game.press("\r ")
+  game.wait(1s)
+  expect game.screen().contains("The storm is over") and game.app.dorm.now == 1200
+}

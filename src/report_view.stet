@@ -1,0 +1,101 @@
+// The morning report, and the summary of the whole storm.
+import extra/term_ui as ui
+import extra/tui { Style }
+import ./clock { hours_text, ticks_per_day }
+import ./dorm { Controls, Dorm }
+import ./ledger { Ledger, Record, liters_text }
+import ./plan
+import ./resident
+import ./weather
+
+const bold = Style { bold: true }
+
+// What the storm costs if the caretaker does nothing.
+const untouched = dorm.left_alone(Controls {})
+
+pub fn morning_title(day: Size) -> Text {
+  "{clock.weekday((day + 1) * ticks_per_day)} morning: day {day + 1} of {clock.storm_days}"
+}
+
+pub fn morning(building: Dorm, day: Size) {
+  report = building.reports[day]
+  room_table(report)
+  ui.label("")
+  ui.label(headline(report), style: bold)
+  ui.label("The pump's generator took {liters_text(report.pump_oil)} of that oil.")
+  if day > 0 {
+    ui.label("The day before: {figures(building.reports[day - 1])}")
+  }
+
+  if weather.forecast((day + 1) * ticks_per_day) is some(forecast) {
+    ui.label("Forecast: {forecast}")
+  }
+}
+
+pub fn summary(whole_storm: Ledger) {
+  room_table(whole_storm)
+  ui.label("")
+  ui.label(headline(whole_storm), style: bold)
+  ui.label("Left alone: {figures(untouched)}")
+  ui.text(verdict(whole_storm.total().uncomfortable_ticks()), style: Style { color: :green })
+}
+
+fn headline(records: Ledger) -> Text {
+  hours = hours_text(records.total().uncomfortable_ticks())
+  "Fuel burned {liters_text(records.oil())}   Uncomfortable hours {hours}   Complaints {records.complaints}"
+}
+
+fn figures(records: Ledger) -> Text {
+  hours = hours_text(records.total().uncomfortable_ticks())
+  "{liters_text(records.oil())}, {hours} hours, {records.complaints.with_noun("complaint", "complaints")}."
+}
+
+fn verdict(uncomfortable_ticks: Int) -> Str {
+  usual = untouched.total().uncomfortable_ticks()
+  if uncomfortable_ticks == 0 {
+    return "Nobody noticed that there was a storm. Can you do it on less oil?"
+  }
+
+  if uncomfortable_ticks * 10 <= usual {
+    return "Well balanced. For the last few hours, follow the wind as it turns."
+  }
+
+  if uncomfortable_ticks * 2 <= usual {
+    return "Much better. Is the thermostat somewhere that speaks for everyone?"
+  }
+
+  "A hard week. Try turning the near valves well down, to feed the far rooms."
+}
+
+fn room_table(records: Ledger) {
+  ui.label(table_row("Room", ["Hours cold", "Hours hot", "Window open", "Complaints"]), style: bold)
+  for room, record in records.rooms {
+    color: tui.Color = if record.cold_ticks > record.hot_ticks {
+      :cyan
+    } else if record.hot_ticks > 0 {
+      :yellow
+    } else {
+      :usual
+    }
+
+    title = "{plan.number(room)} {resident.habits(room).name}"
+    ui.label(record_row(title, record), style: Style { color })
+  }
+
+  ui.label(record_row("Total", records.total()), style: bold)
+}
+
+fn record_row(title: Str, record: Record) -> Text {
+  hours = [record.cold_ticks, record.hot_ticks, record.window_ticks].map(ticks => hours_text(ticks))
+  table_row(title, hours + ["{record.complaints}"])
+}
+
+fn table_row(title: Str, cells: [Text]) -> Text {
+  title.pad_end(12) + cells.map(cell => cell.pad_start(13)).join("")
+}
+
+test "the verdict follows the hours" {
+  expect verdict(0).starts_with("Nobody") and verdict(1).starts_with("Well")
+  expect verdict(1500).starts_with("Much")
+  expect verdict(untouched.total().uncomfortable_ticks()).starts_with("A hard week")
+}
