@@ -8,6 +8,8 @@ import ./palette { temperature_style }
 import ./pipes
 import ./plan { Place, Room, room_count }
 import ./resident
+import ./storm_view
+import ./weather
 
 pub const width = 80
 pub const height = 17
@@ -44,6 +46,9 @@ const supply_color = tui.Color.numbered(160)
 const return_color = tui.Color.numbered(25)
 
 pub fn draw(edit frame: Frame, app: App) {
+  storm_view.draw_snow(edit frame, app.dorm.now)
+  storm_view.draw_gauges(edit frame, weather.at(app.dorm.now))
+  draw_legend(edit frame)
   for row, line in walls {
     indent = line.size - line.trim_start().size
     frame.put(indent, row, line.trim_start(), Style {})
@@ -54,6 +59,18 @@ pub fn draw(edit frame: Frame, app: App) {
   for room in 0..room_count {
     draw_room(edit frame, app, room)
     draw_window_and_door(edit frame, app.dorm, room)
+  }
+}
+
+// This goes in the corner below the boiler room.
+fn draw_legend(edit frame: Frame) {
+  for row, line in ["", "", " <18°  >24°"] {
+    frame.put(0, 13 + row, line.pad_end(west_wall), Style {})
+  }
+
+  frame.put(1, 13, "cold   hot", Style {})
+  for column, reading in [130, 150, 170, 190, 210, 210, 230, 245, 270, 290] {
+    frame.put(1 + column, 14, " ", temperature_style(reading))
   }
 }
 

@@ -7,25 +7,44 @@ import ./floor_view
 import ./ledger { Ledger, liters_text }
 import ./plan
 import ./report_view
+import ./weather
 
 // This runs again after every key or timer, so it changes the state only inside a handler.
 pub fn show(edit app: App) {
-  ui.column(width: :fixed(floor_view.width), () => {
-    title_bar(app)
-    ui.canvas(height: :fixed(floor_view.height), (edit frame) => floor_view.draw(edit frame, app))
-    ui.label(" {selection_line(app)}", style: Style { bold: true })
-    ui.label(" {today_line(app.dorm.today)}")
-    news_line(app)
-    ui.label(" arrows select   + - or 0-9 valve   [ ] pump   t thermostat here", style: faint)
-    ui.label(" space run/pause   f fast   r reports   q quit", style: faint)
+  ui.with_size((columns, rows) => {
+    if columns < width or rows < height { return ask_for_room(columns, rows) }
+    ui.column(padding: ((columns - width) / 2, (rows - height) / 2), () => main_screen(app))
+    plan_keys(edit app)
+    if app.is_running() and ui.every("tick", app.pace.tick_length) { app.tick() }
+    if app.page is some(page) { page_dialog(edit app, page) }
   })
-
-  plan_keys(edit app)
-  if app.is_running() and ui.every("tick", app.pace.tick_length) { app.tick() }
-  if app.page is some(page) { page_dialog(edit app, page) }
 }
 
+const width = floor_view.width
+const height = 24
 const faint = Style { dim: true }
+
+// The storm waits, since nobody could tend a building that they can't see.
+fn ask_for_room(columns: Size, rows: Size) {
+  ui.text(
+    "The plan needs {width} columns and {height} rows, and this window has {columns} and {rows}. Make it larger, or press q to quit."
+  )
+  if ui.is_pressed(:char('q')) { ui.quit() }
+}
+
+fn main_screen(app: App) {
+  title_bar(app)
+  ui.label(" {weather.forecast(app.dorm.now) else "The sky has cleared."}", style: Style {
+    color: :cyan,
+  })
+
+  ui.canvas(height: :fixed(floor_view.height), (edit frame) => floor_view.draw(edit frame, app))
+  ui.label(" {selection_line(app)}", style: Style { bold: true })
+  ui.label(" {today_line(app.dorm.today)}")
+  news_line(app)
+  ui.label(" arrows select   + - or 0-9 valve   [ ] pump   t thermostat here", style: faint)
+  ui.label(" space run/pause   f fast   r reports   q quit", style: faint)
+}
 
 fn title_bar(app: App) {
   now = app.dorm.now

@@ -211,3 +211,30 @@ test "a game that's left alone matches the summary's comparison, and then time s
   game.wait(1s)
   expect game.screen().contains("The storm is over") and game.app.dorm.now == 1200
 }
+
+test "the weather and the day's forecast are shown" {
+  screen = after("").screen()
+  expect screen.contains("-7.0° out")
+    and screen.contains("wind 2m/s")
+    and screen.contains("Light snow")
+}
+
+test "the storm waits while the window is too small" {
+  var game = after(" ")
+  game.session.resize(each((79, 24), (80, 23)))
+  game.wait(3s)
+  expect game.screen().contains("The plan needs 80 columns") and game.app.dorm.now == 0
+  game.session.resize((120, 40))
+  _ = game.frame()
+  game.wait(3s)
+  expect game.screen().contains("Monday 08:00")
+}
+
+test "a screen of any size can be drawn, and q quits it" (columns: u8, rows: u8, has_report: Bool) {
+  var game = Game.new()
+  if has_report { game.run_to_morning() }
+  game.session.resize((Int(columns), Int(rows)))
+  _ = game.frame()
+  game.press("q")
+  expect game.session.has_quit()
+}
