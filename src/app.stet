@@ -1,6 +1,6 @@
 // The state of the interface, and what the caretaker can do to it. It knows nothing of the screen.
 import ./clock
-import ./dorm { Dorm }
+import ./dorm { Controls, Dorm }
 import ./news
 import ./pipes { PumpSpeed, Valve }
 import ./plan { Place, Room }
@@ -15,20 +15,25 @@ pub table Pace | tick_length: Duration | next: Pace {
 }
 
 // What's in front of the floor plan. Time stands still while anything is.
-pub type Page = report(day: Size) | summary
+pub type Page = briefing | report(day: Size) | summary | restart
 
 pub type App {
   pub readonly dorm: Dorm,
   row: Row = 0,
   column: Column = 0,
   pub readonly pace: Pace = :normal,
-  pub readonly page: Page? = none,
+  pub readonly page: Page? = :briefing,
   pub readonly is_paused: Bool = true,
   // Everything that has happened in this storm, oldest first.
   pub readonly news: List<news.Item> = [],
 }
 
 pub fn App.new() -> App { App { dorm: Dorm.new() } }
+
+// Begins the storm again, with these controls.
+pub fn App.restart(edit self, controls: Controls) {
+  self = App { dorm: Dorm.new(controls), page: none, pace: @pace }
+}
 
 pub fn App.selected(self) -> Place {
   if @row == 1 { :hall } else { :room(2 * @column + @row / 2) }
@@ -76,6 +81,10 @@ pub fn App.tick(edit self) {
     @show_latest_report()
   }
 }
+
+pub fn App.show_briefing(edit self) { @page = :briefing }
+
+pub fn App.offer_restart(edit self) { @page = :restart }
 
 pub fn App.show_latest_report(edit self) {
   if Size.of(@dorm.reports.size - 1) is some(day) { @page = :report(day) }

@@ -3,6 +3,7 @@ import extra/term_ui as ui
 import extra/tui { Style }
 import ./app { App, Page }
 import ./clock { hours_text }
+import ./dorm { Controls }
 import ./floor_view
 import ./ledger { Ledger, liters_text }
 import ./plan
@@ -43,7 +44,7 @@ fn main_screen(app: App) {
   ui.label(" {today_line(app.dorm.today)}")
   news_line(app)
   ui.label(" arrows select   + - or 0-9 valve   [ ] pump   t thermostat here", style: faint)
-  ui.label(" space run/pause   f fast   r reports   q quit", style: faint)
+  ui.label(" space run/pause   f fast   r reports   n start again   ? help   q quit", style: faint)
 }
 
 fn title_bar(app: App) {
@@ -89,23 +90,66 @@ fn news_line(app: App) {
 
 fn page_dialog(edit app: App, page: Page) {
   title = match page {
+    :briefing => "A note from the last caretaker"
     :report(day) => report_view.morning_title(day)
     :summary => "The whole storm"
+    :restart => "Start the storm again?"
   }
 
   ui.dialog("page", title, width: :fixed(78), () => {
     match page {
-      :report(day) => report_view.morning(app.dorm, day)
-      :summary => report_view.summary(app.dorm.whole_storm)
+      :briefing => {
+        ui.text(briefing)
+        ui.text("\nenter go to the floor plan   q quit", style: faint)
+      }
+      :report(day) => {
+        report_view.morning(app.dorm, day)
+        report_keys(edit app)
+      }
+      :summary => {
+        report_view.summary(app.dorm.whole_storm)
+        report_keys(edit app)
+      }
+      :restart => restart_choices(edit app)
     }
 
-    ui.label("")
-    ui.label("enter go on   ← → other reports   q quit", style: faint)
-    if ui.is_pressed(:left) { app.turn_page(-1) }
-    if ui.is_pressed(:right) { app.turn_page(1) }
     if ui.is_pressed(:enter) or ui.is_pressed(:escape) { app.close_page() }
     if ui.is_pressed(:char('q')) { ui.quit() }
   })
+}
+
+const briefing = """
+  Five days of storm are coming. Keep every room between 18° and 24°, on as
+  little oil as you can. There's a report at seven each morning.
+
+  The rooms near the boiler take most of the hot water. They overheat and
+  open their windows, and then the far rooms get colder still.
+
+  VALVES      Select a room with the arrows, and press + - or a digit. Water
+              that one radiator doesn't take goes to the others. The bar in
+              each room is its flow, in liters an hour.
+  PUMP        [ and ] change its speed. A fast pump reaches the far rooms,
+              but its generator drinks oil.
+  THERMOSTAT  t hangs it in the selected room, or the hall. The boiler aims
+              for 21° there, and knows nothing about anywhere else.
+
+  A gap in the hall's wall is a propped door, and !! is a complaint. Space
+  starts and stops the clock. You can change things while it's stopped.
+  """
+
+fn report_keys(edit app: App) {
+  ui.text("\nenter go on   ← → other reports   n start again   q quit", style: faint)
+  if ui.is_pressed(:left) { app.turn_page(-1) }
+  if ui.is_pressed(:right) { app.turn_page(1) }
+  if ui.is_pressed(:char('n')) { app.offer_restart() }
+}
+
+fn restart_choices(edit app: App) {
+  ui.label("k    keep my valves, pump and thermostat as they are now")
+  ui.label("o    put them back as they were originally")
+  ui.label("esc  don't start again")
+  if ui.is_pressed(:char('k')) { app.restart(app.dorm.controls) }
+  if ui.is_pressed(:char('o')) { app.restart(Controls {}) }
 }
 
 fn plan_keys(edit app: App) {
@@ -128,6 +172,8 @@ fn plan_keys(edit app: App) {
   if ui.is_pressed(:char('t')) { app.move_thermostat() }
   if ui.is_pressed(:char(' ')) { app.toggle_pause() }
   if ui.is_pressed(:char('f')) { app.change_pace() }
+  if ui.is_pressed(:char('?')) { app.show_briefing() }
+  if ui.is_pressed(:char('n')) { app.offer_restart() }
   if ui.is_pressed(:char('r')) { app.show_latest_report() }
   if ui.is_pressed(:char('q')) { ui.quit() }
 }

@@ -1,5 +1,6 @@
 // A Session runs the view with no terminal.
 import extra/tui { Frame }
+import ./dorm { Dorm }
 import ./palette
 
 const up = "\x1b[A"
@@ -10,7 +11,11 @@ const left = "\x1b[D"
 type Game { app: App, session: ui.Session }
 
 // Starts a game, with the floor plan showing.
-fn Game.new() -> Game { Game { app: App.new(), session: ui.Session.new((80, 24)) } }
+fn Game.new() -> Game {
+  var game = Game { app: App.new(), session: ui.Session.new((80, 24)) }
+  game.press("\r")
+  game
+}
 
 fn Game.frame(edit self) -> Frame {
   @session.render((edit provider) => with ui.View = edit provider { show(edit @app) })
@@ -237,4 +242,40 @@ test "a screen of any size can be drawn, and q quits it" (columns: u8, rows: u8,
   _ = game.frame()
   game.press("q")
   expect game.session.has_quit()
+}
+
+test "the game opens with the briefing, which ? brings back, and time waits behind it" {
+  expect App.new().page == :briefing
+  var game = after(" ?")
+  game.wait(3s)
+  screen = game.screen()
+  expect briefing.lines().all(line => screen.contains(line)) and game.app.dorm.now == 0
+}
+
+test "starting again clears the records, and keeps the controls only if asked to" {
+  var kept = finished_game("3]t"), original = finished_game("3]t")
+  controls = kept.app.dorm.controls
+  kept.press("nk")
+  original.press("no")
+  expect kept.app.dorm == Dorm.new(controls) and original.app.dorm == Dorm.new()
+  expect kept.screen().contains("PAUSED") and kept.screen().contains("All quiet")
+}
+
+test "Escape declines to start again" {
+  var game = after(" ")
+  game.wait(3s)
+  game.press("n\x1b")
+  expect game.app.page is none and game.app.dorm.now == 10
+}
+
+test "any keys, at any time in the storm, leave a screen that fits" (choices: List<u8>) {
+  var game = Game.new()
+  for choice in choices.first_items(40) {
+    events = game.session.active_events().filter(event => event != :key(:char('q'), :plain))
+    game.session.send_event(events[choice % events.size])
+    _ = game.frame()
+    if choice % 3 == 0 and game.app.page is none and game.app.is_paused { game.press(" ") }
+    for _ in 0..choice { game.app.tick() }
+    expect not game.screen().contains("…")
+  }
 }
