@@ -118,7 +118,9 @@ pub fn App.has_just_complained(self, room: Room) -> Bool {
   @news.any(item => item.room == room and @is_fresh_complaint(item))
 }
 
-// The latest news, except that a door or a window doesn't push a fresh complaint aside.
+// The latest news of the last six hours, except that a door or a window doesn't push a fresh
+// complaint aside.
 pub fn App.headline(self) -> news.Item? {
-  @news.last_where(item => @is_fresh_complaint(item)) else @news.last()
+  latest = try (@news.last_where(item => @is_fresh_complaint(item)) else @news.last())
+  if @dorm.now - latest.at <= 6 * clock.ticks_per_hour { latest } else { none }
 }

@@ -40,9 +40,9 @@ fn main_screen(app: App) {
   })
 
   ui.canvas(height: :fixed(floor_view.height), (edit frame) => floor_view.draw(edit frame, app))
-  ui.label(" {selection_line(app)}", style: Style { bold: true })
-  ui.label(" {today_line(app.dorm.today)}")
+  status_lines(app)
   news_line(app)
+  if app.page is not none { return }  // A page has its own keys.
   ui.label(" arrows select   + - or 0-9 valve   [ ] pump   t thermostat here", style: faint)
   ui.label(" space run/pause   f fast   r reports   n start again   ? help   q quit", style: faint)
 }
@@ -64,25 +64,37 @@ fn title_bar(app: App) {
   })
 }
 
-fn selection_line(app: App) -> Text {
+fn status_lines(app: App) {
+  building = app.dorm
+  (period, records) = if building.is_over() {
+    ("in all", building.whole_storm)
+  } else {
+    ("today", building.today)
+  }
+
+  ui.label(" {selection_line(app, period, records)}", style: Style { bold: true })
+  ui.label(" {totals_line(period, records)}")
+}
+
+fn selection_line(app: App, period: Str, records: Ledger) -> Text {
   :room(room) = app.selected() else return "The hall has no radiator, but the bare pipes warm it."
   dorm = app.dorm
   watts = dorm.temperatures.radiator_watts(room, dorm.controls.flow(room))
-  record = dorm.today.rooms[room]
-  "{plan.number(room)}: radiator {watts.to_fixed(0)} W. Today {hours_text(record.cold_ticks)} h cold, "
+  record = records.rooms[room]
+  "{plan.number(room)}: radiator {watts.to_fixed(0)} W, and {period} {hours_text(record.cold_ticks)} h cold, "
     + "{hours_text(record.hot_ticks)} h hot, {complaints_text(record.complaints)}."
 }
 
-fn today_line(today: Ledger) -> Text {
-  hours = hours_text(today.total().uncomfortable_ticks())
-  "Building today: {liters_text(today.oil())} of oil, {hours} uncomfortable hours, "
-    + "{complaints_text(today.complaints)}."
+fn totals_line(period: Str, records: Ledger) -> Text {
+  hours = hours_text(records.total().uncomfortable_ticks())
+  "Building {period}: {liters_text(records.oil())} of oil, {hours} uncomfortable hours, "
+    + "{complaints_text(records.complaints)}."
 }
 
 fn complaints_text(count: Int) -> Text { count.with_noun("complaint", "complaints") }
 
 fn news_line(app: App) {
-  latest = app.headline() else return ui.label(" All quiet so far.")
+  latest = app.headline() else return ui.label(" All quiet.")
   ui.label(" {latest.sentence()}", style: Style {
     color: if latest.deed is :complains { :yellow } else { :usual },
   })
@@ -96,7 +108,7 @@ fn page_dialog(edit app: App, page: Page) {
     :restart => "Start the storm again?"
   }
 
-  ui.dialog("page", title, width: :fixed(78), () => {
+  ui.dialog("page", title, width: :fixed(width), () => {
     match page {
       :briefing => {
         ui.text(briefing)

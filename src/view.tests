@@ -116,7 +116,7 @@ test "a complaint is marked on the plan, told in the news and counted" {
   while game.app.dorm.today.rooms[0].complaints == 0 { game.wait(60ms) }
   screen = game.screen()
   expect screen.contains(" !! ") and game.app.has_just_complained(0)
-  expect screen.contains("101: radiator 0 W. Today 3.0 h cold, 0.0 h hot, 1 complaint.")
+  expect screen.contains("101: radiator 0 W, and today 3.0 h cold, 0.0 h hot, 1 complaint.")
   expect screen.contains("Ada in 101") and screen.contains("complains: ")
   game.wait(600ms)
   expect not game.app.has_just_complained(0)
@@ -215,6 +215,7 @@ test "a game that's left alone matches the summary's comparison, and then time s
   game.press("\r ")
   game.wait(1s)
   expect game.screen().contains("The storm is over") and game.app.dorm.now == 1200
+  expect game.screen().contains("Building in all: {liters_text(records.oil())} of oil")
 }
 
 test "the weather and the day's forecast are shown" {
@@ -278,4 +279,14 @@ test "any keys, at any time in the storm, leave a screen that fits" (choices: Li
     for _ in 0..choice { game.app.tick() }
     expect not game.screen().contains("…")
   }
+}
+
+test "news goes stale after six hours" {
+  // With the thermostat in the hall and the valves turned down, the last day is uneventful.
+  var game = finished_game(
+    "3{right}4{right}4{right}4{right}5{right}6{down}t]{down}6{left}5{left}4{left}4{left}3{left}3"
+  )
+  game.press("\r\r")
+  latest = game.app.news.last() else panic("someone propped a door")
+  expect 1200 - latest.at > 60 and game.screen().contains("All quiet")
 }
