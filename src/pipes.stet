@@ -9,6 +9,8 @@
 // The flow through a part is its *opening* times the *drive* across it, which is the square root of
 // the drop in pressure. Each length of pipe uses up some pressure, and the more water it carries
 // the more it uses. That starves the far rooms, and is why closing a near valve feeds them.
+part proofs/pipes
+
 import ./plan { Room, room_count }
 
 pub const fully_open = 9
@@ -46,16 +48,41 @@ fn drive_after_pipe(drive: Drive, load: Load) -> Drive {
 }
 
 fn load_at(valves: Valves, room: Room) -> Load {
+  claim result == exact_load(valves, room)
+
   beyond = if room + 1 < room_count { through_pipe(load_at(valves, room + 1)) } else { 0 }
   valve_openings[valves[room]] + beyond
 }
 
 fn drive_at(valves: Valves, pump: PumpSpeed, room: Room) -> Drive {
+  claim result == exact_drive(valves, pump, room)
+
   upstream = if room == 0 { pump * drive_per_speed } else { drive_at(valves, pump, room - 1) }
   drive_after_pipe(upstream, load_at(valves, room))
 }
 
 // Milliliters an hour through this room's radiator.
 pub fn flow(valves: Valves, pump: PumpSpeed, room: Room) -> Int {
+  claim result == exact_flow(valves, pump, room)
+  claim result >= 0
+  claim if valves[room] == 0 { result == 0 }
+
   valve_openings[valves[room]] * drive_at(valves, pump, room) / flow_scale
+}
+
+// Turning one valve down never takes water from any other radiator.
+pub proof fn closing_a_valve_feeds_the_others(
+  before: Valves,
+  after: Valves,
+  closed: Room,
+  pump: PumpSpeed,
+  other: Room,
+) {
+  require after[closed] <= before[closed]
+  require every room in 0..room_count { room == closed or after[room] == before[room] }
+  require other != closed
+
+  claim flow(after, pump, other) >= flow(before, pump, other)
+
+  tighter_valves_raise_drive(before, after, pump, other)
 }
