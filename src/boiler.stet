@@ -11,6 +11,9 @@ const off_from = 220
 const fire_per_tenth = 5
 
 pub fn fire_for(thermostat: Reading) -> Fire {
+  claim if thermostat <= 200 { result == 100 }
+  claim if thermostat >= 220 { result == 0 }
+
   ((off_from - thermostat) * fire_per_tenth).clamp(0, 100)
 }
 

@@ -29,6 +29,11 @@ pub type Dorm {
   pub readonly reports: List<Ledger> = [],
   pub readonly whole_storm: Ledger = Ledger.new(),
 }
+  // No complaint is lost or counted twice between the days and the whole storm.
+  claim every room in 0..room_count {
+    @whole_storm.rooms[room].complaints
+      == @reports.sum(day => day.rooms[room].complaints) + @today.rooms[room].complaints
+  }
 
 // The heat has been on for a while, so the near rooms start out warmer.
 pub fn Dorm.new(controls: Controls = Controls {}) -> Dorm {
@@ -45,9 +50,16 @@ pub fn Dorm.reading(self, place: Place) -> Reading {
   })
 }
 
+spec fn Dorm.at_thermostat(self) -> F64 {
+  if @controls.thermostat is :room(room) { @temperatures.rooms[room] } else { @temperatures.hall }
+}
+
 pub fn Dorm.fire(self) -> Fire { boiler.fire_for(@reading(@controls.thermostat)) }
 
 fn Dorm.conditions(self) -> Conditions {
+  // The fire that heats the water follows the thermostat too.
+  claim result.fire == boiler.fire_for(degrees.reading(@at_thermostat()))
+
   Conditions {
     weather: weather.at(@now),
     fire: @fire(),
@@ -61,6 +73,24 @@ fn Dorm.conditions(self) -> Conditions {
 
 pub fn Dorm.tick(edit self) {
   require not @is_over()
+
+  // Each resident reacts to the temperature of their own room, and to nothing else.
+  claim every room in 0..room_count {
+    @residents[room] == (old @residents)[room].reacting_to(
+      degrees.reading((old @temperatures).rooms[room]),
+      resident.habits(room),
+    )
+  }
+
+  // The burner's oil follows from the temperature at the thermostat, and from nothing else.
+  claim @whole_storm.burner_oil - old @whole_storm.burner_oil
+    == boiler.burner_oil(boiler.fire_for(degrees.reading((old self).at_thermostat())))
+
+  // A complaint is written down once, against the room that made it.
+  claim every room in 0..room_count {
+    @whole_storm.rooms[room].complaints - (old @whole_storm).rooms[room].complaints
+      == if @residents[room].is_complaining { 1 } else { 0 }
+  }
 
   @burn_oil()
   for room in 0..room_count { @let_resident_react(room) }

@@ -49,6 +49,8 @@ pub fn liters_text(oil: Int) -> Text { "{(F64(oil) / 1000.0).to_fixed(1)} L" }
 
 // All of the rooms together.
 pub fn Ledger.total(self) -> Record {
+  claim result.complaints == @rooms.sum(record => record.complaints)
+
   Record {
     cold_ticks: @rooms.sum(record => record.cold_ticks),
     hot_ticks: @rooms.sum(record => record.hot_ticks),

@@ -59,6 +59,16 @@ pub data Resident {
 
 // Returns the resident after one tick in a room at this temperature.
 pub fn Resident.reacting_to(self, reading: Reading, habits: Habits) -> Resident {
+  // These use the briefing's own numbers, so a slip in a constant above can't hide here.
+  claim if 180 <= reading <= 240 { not result.is_complaining }
+  claim if reading < 180 { not result.has_window_open }
+  claim if result.has_window_open and not @has_window_open { reading > 240 }
+
+  // Nobody suffers in silence for ever.
+  claim if reading < 180 or reading > 240 {
+    result.is_complaining or @annoyance < result.annoyance < habits.patience
+  }
+
   is_comfortable = comfort(reading) is :comfortable
   annoyance = if is_comfortable { max(@annoyance - 1, 0) } else { @annoyance + 1 }
   is_complaining = not is_comfortable and annoyance >= habits.patience
