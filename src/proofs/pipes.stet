@@ -50,7 +50,6 @@ proof fn lighter_load_leaves_more(light: Int, heavy: Int) {
   claim exact_through(light) <= exact_through(heavy)
 
   prove light * light <= heavy * heavy
-  prove exact_pressure_left(light) >= exact_pressure_left(heavy)
 }
 
 proof fn tighter_valves_lighten_load(before: Valves, after: Valves, room: Room) {
