@@ -19,6 +19,16 @@ test "q quits, and the terminal is put back" {
   expect Stdout.out.contains("Boiler")
 }
 
+test "the whole storm can be played to its summary" {
+  run_as_written()
+  set_time_limit(120s)
+  Stdin.after(1s, "\rf ")
+  for day in 1..=5 { Stdin.after(20s * day, "\r ") }
+  Stdin.after(101s, "q")
+  expect main() == 0
+  expect Stdout.out.contains("A hard week")
+}
+
 test "Ctrl-C isn't a success" {
   run_as_written()
   Stdin.after(1s, "\x03")

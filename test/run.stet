@@ -1,6 +1,6 @@
 // Types into the built program, PROGRAM, on a terminal of its own, and checks what it draws.
 //
-// Keep this to starting, a key or two and quitting. Test whole screens with a ui.Session.
+// It plays as far as the first morning's report. Whole screens are tested with a ui.Session.
 import exec
 import net
 import settings
@@ -34,6 +34,8 @@ fn main() {
   wait_for(terminal, edit screen, "pump 2/5")
   terminal.add("]".bytes)
   wait_for(terminal, edit screen, "pump 3/5")
+  terminal.add("f ".bytes)
+  wait_for(terminal, edit screen, "Fuel burned")
   terminal.add("q".bytes)
 
   // Read to the end, since it can't end while the terminal's buffer is full.
