@@ -12,3 +12,16 @@
 4. The complaint total is exactly the sum of the room-by-room records, for each day and for the whole storm.
 5. Heat doesn't come from nowhere: what the building gains is what the boiler and the residents put in, less what goes outdoors.
 6. Left alone, the near rooms overheat, and their open windows make the far rooms colder still. A caretaker who balances the loop can keep everyone comfortable, on less fuel.
+
+## Other rules that a player would notice
+- The storm is the same every time, so attempts can be compared. The wind goes from north to east to south, and the rooms that face it lose more heat. The two end rooms have an extra outside wall.
+- The game starts with every valve open, the pump at 2 and the thermostat in room 112.
+- Time passes in steps of six minutes, and a day runs from 07:00 to 07:00.
+- 18.0° and 24.0° are both comfortable. People and the thermostat go by the tenths that the screen shows. Nobody lives in the hall, so it has no uncomfortable hours.
+- Each resident opens the window at a temperature of their own, from 24.5° to 26°, and shuts it at 20°.
+- A resident props the door at 23.5° or more, or below 16°, and closes it between 19° and 22°.
+- A resident complains after two to six hours of discomfort, depending on who they are, and then starts counting again. Comfortable time winds the count back.
+- The burner turns down steadily between 20° and 22° at the thermostat. Hotter water wastes more of its oil, and at 95° the relief valve opens.
+- The fuel in a report includes what the pump's generator burns.
+- The clock stops behind any report or dialog, and while the window is too small. It stays paused after each morning's report.
+- Nothing is saved, and `q` quits without asking.
