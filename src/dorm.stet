@@ -1,5 +1,4 @@
 // The whole building as the storm passes, one tick at a time.
-import arrays
 import ./boiler { Fire }
 import ./clock { Tick, storm_ticks, ticks_per_day }
 import ./degrees { Reading }
@@ -37,7 +36,8 @@ pub type Dorm {
 
 // The heat has been on for a while, so the near rooms start out warmer.
 pub fn Dorm.new(controls: Controls = Controls {}) -> Dorm {
-  rooms: [F64; room_count] = arrays.filled_by(room => 23.5 - 0.35 * F64(room))
+  var rooms = [23.5; room_count]
+  for room in 0..room_count { rooms[room] -= 0.35 * F64(room) }
   Dorm { controls, temperatures: Temperatures { rooms, hall: 21.0, water: 60.0 } }
 }
 
@@ -60,15 +60,16 @@ fn Dorm.conditions(self) -> Conditions {
   // The fire that heats the water follows the thermostat too.
   claim result.fire == boiler.fire_for(degrees.reading(@at_thermostat()))
 
-  Conditions {
-    weather: weather.at(@now),
-    fire: @fire(),
-    rooms: arrays.filled_by(room => RoomConditions {
+  var rooms = [RoomConditions {}; room_count]
+  for room, occupant in @residents {
+    rooms[room] = RoomConditions {
       flow: @controls.flow(room),
-      is_window_open: @residents[room].has_window_open,
-      is_door_propped: @residents[room].has_door_propped,
-    }),
+      is_window_open: occupant.has_window_open,
+      is_door_propped: occupant.has_door_propped,
+    }
   }
+
+  Conditions { weather: weather.at(@now), fire: @fire(), rooms }
 }
 
 pub fn Dorm.tick(edit self) {

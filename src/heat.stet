@@ -3,7 +3,6 @@
 // Temperatures are in degrees Celsius, conductances in watts per degree, and capacities in joules
 // per degree. Each capacity is several times what its conductances can move in a tick, which keeps
 // the simple stepping in `after_tick` from overshooting.
-import arrays
 import ./boiler { Fire }
 import ./clock { seconds_per_tick }
 import ./plan { Room, room_count }
@@ -26,7 +25,11 @@ pub const relief_celsius = 95.0
 pub data Temperatures { rooms: [F64; room_count], hall: F64, water: F64 }
 
 // What affects one room for the length of a tick. `flow` is in milliliters an hour.
-pub data RoomConditions { flow: Int, is_window_open: Bool, is_door_propped: Bool }
+pub data RoomConditions {
+  flow: Int = 0,
+  is_window_open: Bool = false,
+  is_door_propped: Bool = false,
+}
 
 pub data Conditions { weather: Weather, fire: Fire, rooms: [RoomConditions; room_count] }
 
@@ -80,8 +83,13 @@ pub fn Temperatures.after_tick(self, conditions: Conditions) -> Temperatures {
     }
   }
 
+  var next_rooms = @rooms
+  for room, watts in rooms {
+    next_rooms[room] = warmed(@rooms[room], watts, room_capacity)
+  }
+
   Temperatures {
-    rooms: arrays.filled_by(room => warmed(@rooms[room], rooms[room], room_capacity)),
+    rooms: next_rooms,
     hall: warmed(@hall, hall, hall_capacity),
     water: min(warmed(@water, water, water_capacity), relief_celsius),
   }

@@ -1,4 +1,3 @@
-import arrays
 import ./clock { Tick }
 
 type Celsius = Int where -25 <= it <= 95
@@ -8,19 +7,20 @@ data RoomCase { celsius: Celsius, flow: Flow, is_window_open: Bool, is_door_prop
 data Case { rooms: [RoomCase; room_count], hall: Celsius, water: Celsius, now: Tick, fire: Fire }
 
 fn Case.temperatures(self) -> Temperatures {
-  Temperatures {
-    rooms: arrays.map(@rooms, room => F64(room.celsius)),
-    hall: F64(@hall),
-    water: F64(@water),
-  }
+  var rooms = [0.0; room_count]
+  for room, here in @rooms { rooms[room] = F64(here.celsius) }
+  Temperatures { rooms, hall: F64(@hall), water: F64(@water) }
 }
 
 fn Case.conditions(self) -> Conditions {
-  rooms = arrays.map(@rooms, room => RoomConditions {
-    flow: room.flow,
-    is_window_open: room.is_window_open,
-    is_door_propped: room.is_door_propped,
-  })
+  var rooms = [RoomConditions {}; room_count]
+  for room, here in @rooms {
+    rooms[room] = RoomConditions {
+      flow: here.flow,
+      is_window_open: here.is_window_open,
+      is_door_propped: here.is_door_propped,
+    }
+  }
 
   Conditions { weather: weather.at(@now), fire: @fire, rooms }
 }
