@@ -27,9 +27,8 @@ const faint = Style { dim: true }
 
 // The storm waits, since nobody could tend a building that they can't see.
 fn ask_for_room(columns: Size, rows: Size) {
-  ui.text(
-    "The plan needs {width} columns and {height} rows, and this window has {columns} and {rows}. Make it larger, or press q to quit."
-  )
+  ui.text("The plan needs {width} columns and {height} rows, and has {columns} and {rows}.")
+  ui.text("Make the window larger, or press q to quit.")
   if ui.is_pressed(:char('q')) { ui.quit() }
 }
 
@@ -51,6 +50,8 @@ fn title_bar(app: App) {
   now = app.dorm.now
   state = if app.dorm.is_over() {
     "The storm is over"
+  } else if app.page is not none {
+    "PAUSED"
   } else if app.is_paused {
     "PAUSED: press space"
   } else {

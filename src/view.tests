@@ -250,6 +250,7 @@ test "the game opens with the briefing, which ? brings back, and time waits behi
   var game = after(" ?")
   game.wait(3s)
   screen = game.screen()
+  expect screen.contains("PAUSED") and not screen.contains("press space")
   expect briefing.lines().all(line => screen.contains(line)) and game.app.dorm.now == 0
 }
 
