@@ -1,10 +1,15 @@
 // The color that stands for each temperature. They're from the 256 that nearly every terminal has.
 import extra/tui { Style }
 import ./degrees { Reading }
-import ./resident { coldest_comfortable, warmest_comfortable }
+import ./resident
 
 // Blues are too cold, greens are comfortable, and oranges and reds are too hot.
 pub fn temperature_style(reading: Reading) -> Style {
+  // These use the briefing's own numbers, and judge a color by what it's mixed from.
+  claim if reading < 180 { result.background is :numbered(color) and looks_blue(color) }
+  claim if reading > 240 { result.background is :numbered(color) and looks_red(color) }
+  claim if 180 <= reading <= 240 { result.background is :numbered(color) and looks_green(color) }
+
   background = background_for(reading)
   is_dark = reading < 160 or reading > 280
   Style { background: :numbered(background), color: :numbered(if is_dark { 231 } else { 16 }) }
@@ -18,8 +23,22 @@ fn background_for(reading: Reading) -> u8 {
   }
 }
 
-test "the color changes just where comfort does" {
-  for edge in [coldest_comfortable - 1, warmest_comfortable] {
-    expect temperature_style(edge) != temperature_style(edge + 1)
-  }
+// A terminal's colors from 16 to 231 are the mixes of six levels each of red, green and blue.
+spec fn is_mix(color: Int) -> Bool { 16 <= color <= 231 }
+spec fn red(color: Int) -> Int { (color - 16) / 36 }
+spec fn green(color: Int) -> Int { (color - 16) / 6 % 6 }
+spec fn blue(color: Int) -> Int { (color - 16) % 6 }
+
+spec fn looks_blue(color: Int) -> Bool {
+  is_mix(color) and blue(color) > max(red(color), green(color))
+}
+
+// From orange to red.
+spec fn looks_red(color: Int) -> Bool { is_mix(color) and red(color) > green(color) >= blue(color) }
+
+// From turquoise to yellow, but not gray.
+spec fn looks_green(color: Int) -> Bool {
+  is_mix(color)
+    and green(color) >= max(red(color), blue(color))
+    and green(color) > min(red(color), blue(color))
 }
