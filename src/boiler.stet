@@ -13,6 +13,7 @@ const fire_per_tenth = 5
 pub fn fire_for(thermostat: Reading) -> Fire {
   claim if thermostat <= 200 { result == 100 }
   claim if thermostat >= 220 { result == 0 }
+  claim if 200 <= thermostat <= 220 { result == 100 - 5 * (thermostat - 200) }
 
   ((off_from - thermostat) * fire_per_tenth).clamp(0, 100)
 }
@@ -20,7 +21,12 @@ pub fn fire_for(thermostat: Reading) -> Fire {
 // Milliliters of oil in one tick.
 const oil_at_full_fire = 260
 
-pub fn burner_oil(fire: Fire) -> Int { oil_at_full_fire * fire / 100 }
+pub fn burner_oil(fire: Fire) -> Int {
+  // A fire is never free, and an unlit burner costs nothing.
+  claim if fire == 0 { result == 0 } else { result > 0 }
+
+  oil_at_full_fire * fire / 100
+}
 
 // The power is out, so the pump runs from a generator on the same tank. Its thirst grows as the
 // cube of its speed.
@@ -30,6 +36,12 @@ pub table pump_oil(speed: PumpSpeed) -> Int {
   3 => 13
   4 => 32
   5 => 62
+}
+
+pub proof fn a_faster_pump_burns_more(slow: PumpSpeed, fast: PumpSpeed) {
+  require slow < fast
+
+  claim 0 < pump_oil(slow) < pump_oil(fast)
 }
 
 const joules_per_milliliter = 36_000.0
@@ -43,3 +55,4 @@ pub fn watts_into_water(fire: Fire, water_celsius: F64) -> F64 {
 expect fire_for(-50) == 100 and fire_for(200) == 100 and fire_for(210) == 50
 expect fire_for(219) == 5 and fire_for(220) == 0 and fire_for(300) == 0
 expect watts_into_water(0, 60.0) == 0.0 and watts_into_water(100, 90.0).round() == 20_800.0
+expect burner_oil(5) == 13 and burner_oil(50) == 130 and burner_oil(100) == 260

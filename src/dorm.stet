@@ -33,6 +33,9 @@ pub type Dorm {
     @whole_storm.rooms[room].complaints
       == @reports.sum(day => day.rooms[room].complaints) + @today.rooms[room].complaints
   }
+  // Nor is any oil.
+  claim @whole_storm.burner_oil == @reports.sum(day => day.burner_oil) + @today.burner_oil
+  claim @whole_storm.pump_oil == @reports.sum(day => day.pump_oil) + @today.pump_oil
 
 // The heat has been on for a while, so the near rooms start out warmer.
 pub fn Dorm.new(controls: Controls = Controls {}) -> Dorm {
@@ -86,6 +89,9 @@ pub fn Dorm.tick(edit self) {
   // The burner's oil follows from the temperature at the thermostat, and from nothing else.
   claim @whole_storm.burner_oil - old @whole_storm.burner_oil
     == boiler.burner_oil(boiler.fire_for(degrees.reading((old self).at_thermostat())))
+
+  // The pump's oil is for the speed that it's running at.
+  claim @whole_storm.pump_oil - old @whole_storm.pump_oil == boiler.pump_oil(old @controls.pump)
 
   // A complaint is written down once, against the room that made it.
   claim every room in 0..room_count {

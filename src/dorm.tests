@@ -87,6 +87,20 @@ test "a thermostat in a cold hall runs the boiler flat out, however hot everythi
   expect dorm.today.burner_oil == 260
 }
 
+test "a day's pumping costs more at each speed, even with every valve shut" {
+  (pump, oil) = each((1, 240), (2, 960), (3, 3120), (4, 7680), (5, 14_880))
+  valve = each(0, pipes.fully_open)
+  morning = dorm_at(240, Controls { pump, valves: [valve; room_count] })
+  expect morning.reports[0].pump_oil == oil and morning.whole_storm.pump_oil == oil
+}
+
+test "a change of speed is charged from the next tick" {
+  var dorm = dorm_at(10, Controls { pump: 1 })
+  dorm.controls.pump = 5
+  dorm.tick()
+  expect dorm.today.pump_oil == 10 * 1 + 62
+}
+
 test "there's a report each morning, and a fresh page after it" {
   expect dorm_at(239, Controls {}).reports.is_empty()
   morning = dorm_at(240, Controls {})

@@ -77,3 +77,6 @@ test "the burner's oil and the pump's add up" {
   ledger.note_oil(150, 4)
   expect ledger.burner_oil == 450 and ledger.pump_oil == 17 and ledger.oil() == 467
 }
+
+expect liters_text(0) == "0.0 L" and liters_text(960) == "1.0 L"
+expect liters_text(299_740) == "299.7 L"
