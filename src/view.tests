@@ -190,6 +190,96 @@ test "the totals on each report are the sums of its rows" {
   expect_rows_to_add_up(game.screen(), game.app.dorm.whole_storm)
 }
 
+// Whether a dialog has this line, with nothing else on it.
+fn has_line(screen: Str, text: Str) -> Bool {
+  screen.lines().any(line => line.replace("│", "").trim() == text)
+}
+
+// A day's figures as a report gives them, worked out from its rooms.
+fn figures_of(day: Ledger) -> Text {
+  ticks = day.rooms.sum(record => record.cold_ticks + record.hot_ticks)
+  complaints = day.rooms.sum(record => record.complaints)
+  "{liters_text(day.burner_oil + day.pump_oil)}, {ticks / 10}.{ticks % 10} hours, {complaints} "
+    + if complaints == 1 { "complaint." } else { "complaints." }
+}
+
+fn expect_report_for(screen: Str, reports: [Ledger], day: Size) {
+  morning = ["Tuesday", "Wednesday", "Thursday", "Friday", "Saturday"][day]
+  expect screen.contains("{morning} morning: day {day + 1} of 5")
+  expect_rows_to_add_up(screen, reports[day])
+
+  pump_oil = ["0.2", "1.0", "3.1", "7.7", "14.9"][day]
+  expect has_line(screen, "The pump's generator took {pump_oil} L of that oil.")
+
+  if day == 0 {
+    expect not screen.contains("The day before")
+  } else {
+    expect has_line(screen, "The day before: {figures_of(reports[day - 1])}")
+  }
+
+  match ["A blizzard", "The worst of it", "Still bitter", "The wind drops"].get(day) {
+    some(forecast) => expect screen.contains("Forecast: {forecast}")
+    none => expect not screen.contains("Forecast")
+  }
+}
+
+test "each report is for its own day and recalls the one before, even when it's read later" {
+  // The pump goes up a speed each day, so no two days are alike.
+  var game = after("[")
+  for day in 0..5 {
+    if day > 0 { game.press("\r]") }
+    game.run_to_morning()
+    expect_report_for(game.screen(), game.app.dorm.reports, day)
+  }
+
+  reports = game.app.dorm.reports
+  expect Set.of(reports.map(day => figures_of(day))).size == 5
+  for day in reverse 0..4 {
+    game.press(left)
+    expect_report_for(game.screen(), reports, day)
+  }
+
+  game.press("\rr")
+  expect_report_for(game.screen(), reports, 4)
+}
+
+test "a report's columns and rows are headed by what they hold" {
+  var game = Game.new()
+  game.run_to_morning()
+  screen = game.screen()
+  expect has_line(screen, "Room           Hours cold    Hours hot  Window open   Complaints")
+  expect screen.contains("│ 101 Ada ") and screen.contains("│ 112 Lena ")
+}
+
+test "the summary compares the caretaker's storm with one that's left alone" {
+  var game = finished_game(
+    "3{right}4{right}4{right}4{right}5{right}6{down}t]{down}6{left}5{left}4{left}4{left}3{left}3"
+  )
+  game.press("\r")
+  screen = game.screen()
+  expect has_line(screen, "Left alone: 299.7 L, 422.5 hours, 74 complaints.")
+  expect not screen.contains("Fuel burned 299.7 L") and screen.contains("Well balanced")
+}
+
+test "the lines under the plan give today's figures, for the selected room and the building" {
+  // Room 112 gets only a trickle, so it's cold by the second morning.
+  var game = after("{right.repeat(5)}{down}{down}1")
+  game.run_to_morning()
+  game.press("\r ")
+  for _ in 0..100 { game.app.tick() }
+  (screen, dorm) = (game.screen(), game.app.dorm)
+  watts = dorm.temperatures.radiator_watts(11, dorm.controls.flow(11)).to_fixed(0)
+  expect has_line(
+    screen,
+    "112: radiator {watts} W, and today 10.0 h cold, 0.0 h hot, 3 complaints.",
+  )
+
+  figures = figures_of(dorm.today).replace(" L,", " L of oil,")
+  expect has_line(screen, "Building today: {figures.replace("hours", "uncomfortable hours")}")
+  expect screen.contains("Tuesday 17:00") and screen.contains("A blizzard from the north")
+  expect screen.contains("-14.0° out") and screen.contains("wind 17m/s")
+}
+
 test "the arrows go through the reports that there are" {
   var game = Game.new()
   for _ in 0..2 { game.run_to_morning() }
