@@ -59,9 +59,20 @@ spec fn Dorm.at_thermostat(self) -> F64 {
 
 pub fn Dorm.fire(self) -> Fire { boiler.fire_for(@reading(@controls.thermostat)) }
 
+// What should move the heat in the tick that begins from here, once the residents have reacted.
+spec fn Dorm.is_heated_by(self, conditions: Conditions, residents: [Resident; room_count]) -> Bool {
+  conditions.fire == boiler.fire_for(degrees.reading(@at_thermostat()))
+    and identical(conditions.weather, weather.at(@now))
+    and every room in 0..room_count {
+      here = conditions.rooms[room]
+      here.flow == pipes.flow(@controls.valves, @controls.pump, room)
+        and here.is_window_open == residents[room].has_window_open
+        and here.is_door_propped == residents[room].has_door_propped
+    }
+}
+
 fn Dorm.conditions(self) -> Conditions {
-  // The fire that heats the water follows the thermostat too.
-  claim result.fire == boiler.fire_for(degrees.reading(@at_thermostat()))
+  claim @is_heated_by(result, @residents)
 
   var rooms = [RoomConditions {}; room_count]
   for room, occupant in @residents {
@@ -89,6 +100,12 @@ pub fn Dorm.tick(edit self) {
   // The burner's oil follows from the temperature at the thermostat, and from nothing else.
   claim @whole_storm.burner_oil - old @whole_storm.burner_oil
     == boiler.burner_oil(boiler.fire_for(degrees.reading((old self).at_thermostat())))
+
+  // The heat comes from that same fire, and is carried by the flows that the valves and pump give.
+  claim any conditions: Conditions {
+    (old self).is_heated_by(conditions, @residents)
+      and identical(@temperatures, (old @temperatures).after_tick(conditions))
+  }
 
   // The pump's oil is for the speed that it's running at.
   claim @whole_storm.pump_oil - old @whole_storm.pump_oil == boiler.pump_oil(old @controls.pump)
