@@ -48,6 +48,10 @@ const joules_per_milliliter = 36_000.0
 
 // The heat that reaches the water. The hotter that is, the more goes up the chimney.
 pub fn watts_into_water(fire: Fire, water_celsius: F64) -> F64 {
+  // A milliliter of oil a tick is 100 watts. The water gets most of that, and never more.
+  spec oil_watts = 100.0 * F64(burner_oil(fire))
+  claim if 0.0 <= water_celsius <= 100.0 { 0.75 * oil_watts <= result <= oil_watts }
+
   efficiency = 0.98 - 0.002 * water_celsius
   F64(burner_oil(fire)) * joules_per_milliliter / F64(seconds_per_tick) * efficiency
 }
@@ -56,3 +60,4 @@ expect fire_for(-50) == 100 and fire_for(200) == 100 and fire_for(210) == 50
 expect fire_for(219) == 5 and fire_for(220) == 0 and fire_for(300) == 0
 expect watts_into_water(0, 60.0) == 0.0 and watts_into_water(100, 90.0).round() == 20_800.0
 expect burner_oil(5) == 13 and burner_oil(50) == 130 and burner_oil(100) == 260
+expect watts_into_water(50, 40.0) > watts_into_water(50, 41.0)

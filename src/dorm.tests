@@ -115,6 +115,9 @@ test "whatever the caretaker does, the records agree with what happened" (shifts
     dorm.controls = shifts[dorm.now * shifts.size / storm_ticks]
     readings = List.filled_by(room_count, room => dorm.reading(:room(room)))
     dorm.tick()
+
+    // This is the range in which the boiler is proved to give no more heat than its oil holds.
+    expect 0.0 <= dorm.temperatures.water <= 95.0
     for room, reading in readings {
       expect -230 <= reading <= 950
       if not (180 <= reading <= 240) { uncomfortable[room] += 1 }

@@ -36,6 +36,8 @@ pub data Conditions { weather: Weather, fire: Fire, rooms: [RoomConditions; room
 // The heat that a room's radiator is giving. A trickle of water cools before it has crossed the
 // radiator, while past a point more flow adds almost nothing.
 pub fn Temperatures.radiator_watts(self, room: Room, flow: Int) -> F64 {
+  claim if flow == 0 { result == 0.0 }
+
   if flow == 0 { return 0.0 }
   carried = F64(flow) * 4.186 / 3600.0
   carried * (1.0 - (-radiator_conductance / carried).exp()) * (@water - @rooms[room])

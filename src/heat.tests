@@ -52,6 +52,100 @@ test "the building gains what's put in, less what goes outdoors" (case: Case) {
   expect vented < 0.01 or after.water == relief_celsius
 }
 
+// How many more watts each part gets in this case than in the other, whose temperatures are the
+// same.
+fn Case.watts_more_than(self, other: Case) -> Temperatures {
+  (these, those) = (@after_tick(), other.after_tick())
+  var rooms = [0.0; room_count]
+  for room in 0..room_count {
+    rooms[room] = (these.rooms[room] - those.rooms[room]) * room_capacity / 360.0
+  }
+
+  Temperatures {
+    rooms,
+    hall: (these.hall - those.hall) * hall_capacity / 360.0,
+    water: (these.water - those.water) * water_capacity / 360.0,
+  }
+}
+
+fn is_close(watts: F64, expected: F64) -> Bool { (watts - expected).abs() < 1e-6 }
+
+fn Temperatures.is_zero_in_rooms_but(self, room: Room) -> Bool {
+  @rooms[..room].all(watts => watts == 0.0) and @rooms[room + 1..].all(watts => watts == 0.0)
+}
+
+test "the fire heats the water, and reaches the rooms only through it" (case: Case) {
+  extra = case.watts_more_than(Case { ..case, fire: 0 })
+  expect extra.rooms.all(watts => watts == 0.0) and extra.hall == 0.0
+  expect is_close(extra.water, boiler.watts_into_water(case.fire, F64(case.water)))
+    or case.after_tick().water == 95.0
+}
+
+test "a room's flow carries heat from the water to that room, and to no other" (
+  case: Case,
+  room: Room,
+) {
+  var shut = case
+  shut.rooms[room].flow = 0
+  extra = case.watts_more_than(shut)
+  watts = case.temperatures().radiator_watts(room, case.rooms[room].flow)
+  expect is_close(extra.rooms[room], watts)
+  expect extra.is_zero_in_rooms_but(room) and extra.hall == 0.0
+  expect is_close(extra.water, -watts)
+    or max(case.after_tick().water, shut.after_tick().water) == 95.0
+}
+
+test "a radiator gives no more than its water would in cooling to the room's temperature" (
+  case: Case,
+  room: Room,
+) {
+  here = case.rooms[room]
+  watts = case.temperatures().radiator_watts(room, here.flow)
+  at_most = F64(here.flow) * 4.186 / 3600.0 * F64(case.water - here.celsius)
+  expect if at_most == 0.0 { watts == 0.0 } else { 0.0 < watts / at_most <= 1.0 }
+}
+
+test "a window lets the storm into its own room alone" (case: Case, room: Room) {
+  var open = case, shut = case
+  open.rooms[room].is_window_open = true
+  shut.rooms[room].is_window_open = false
+  extra = open.watts_more_than(shut)
+  expect extra.is_zero_in_rooms_but(room) and extra.hall == 0.0 and extra.water == 0.0
+  gap = weather.at(case.now).celsius - F64(case.rooms[room].celsius)
+  expect if gap.abs() < 0.001 {
+    extra.rooms[room].abs() < 1.0
+  } else {
+    extra.rooms[room] * gap > 0.0
+  }
+}
+
+test "a door passes heat between its own room and the hall, from warm to cold" (
+  case: Case,
+  room: Room,
+) {
+  var propped = case, closed = case
+  propped.rooms[room].is_door_propped = true
+  closed.rooms[room].is_door_propped = false
+  extra = propped.watts_more_than(closed)
+  expect extra.is_zero_in_rooms_but(room) and extra.water == 0.0
+  expect is_close(extra.rooms[room], -extra.hall)
+  expect extra.hall.round().to_int()?.sign() == (case.rooms[room].celsius - case.hall).sign()
+}
+
+test "a warmer room warms just the rooms that share a wall with it" {
+  warmer = each(0..room_count)
+  var case = mild_case(0)
+  usual = case.after_tick()
+  case.rooms[warmer].celsius = 30
+  for room, celsius in case.after_tick().rooms {
+    expect if (room - warmer).abs() is 0 | 2 {
+      celsius > usual.rooms[room]
+    } else {
+      celsius == usual.rooms[room]
+    }
+  }
+}
+
 test "nothing gets colder than the coldest thing around" (case: Case) {
   coldest_indoors = case.rooms.map(room => room.celsius).min() else panic("there are rooms")
   coldest = min(F64(min(coldest_indoors, min(case.hall, case.water))), weather.at(case.now).celsius)
