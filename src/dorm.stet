@@ -33,9 +33,20 @@ pub type Dorm {
     @whole_storm.rooms[room].complaints
       == @reports.sum(day => day.rooms[room].complaints) + @today.rooms[room].complaints
   }
+  // Nor is any tick of discomfort, or of an open window.
+  claim every room in 0..room_count {
+    in_all = @whole_storm.rooms[room]
+    so_far = @today.rooms[room]
+    in_all.cold_ticks == @reports.sum(day => day.rooms[room].cold_ticks) + so_far.cold_ticks
+      and in_all.hot_ticks == @reports.sum(day => day.rooms[room].hot_ticks) + so_far.hot_ticks
+      and in_all.window_ticks
+        == @reports.sum(day => day.rooms[room].window_ticks) + so_far.window_ticks
+  }
   // Nor is any oil.
   claim @whole_storm.burner_oil == @reports.sum(day => day.burner_oil) + @today.burner_oil
   claim @whole_storm.pump_oil == @reports.sum(day => day.pump_oil) + @today.pump_oil
+  // There's a report for each 24 hours that have passed.
+  claim @reports.size == @now / 240
 
 // The heat has been on for a while, so the near rooms start out warmer.
 pub fn Dorm.new(controls: Controls = Controls {}) -> Dorm {
@@ -86,6 +97,10 @@ fn Dorm.conditions(self) -> Conditions {
   Conditions { weather: weather.at(@now), fire: @fire(), rooms }
 }
 
+spec fn one_if(happened: Bool) -> Int {
+  if happened { 1 } else { 0 }
+}
+
 pub fn Dorm.tick(edit self) {
   require not @is_over()
 
@@ -113,8 +128,26 @@ pub fn Dorm.tick(edit self) {
   // A complaint is written down once, against the room that made it.
   claim every room in 0..room_count {
     @whole_storm.rooms[room].complaints - (old @whole_storm).rooms[room].complaints
-      == if @residents[room].is_complaining { 1 } else { 0 }
+      == one_if(@residents[room].is_complaining)
   }
+
+  // So is a tick below 18°, above 24° or with the window open.
+  claim every room in 0..room_count {
+    reading = degrees.reading((old @temperatures).rooms[room])
+    (before, after) = ((old @whole_storm).rooms[room], @whole_storm.rooms[room])
+    after.cold_ticks - before.cold_ticks == one_if(reading < 180)
+      and after.hot_ticks - before.hot_ticks == one_if(reading > 240)
+      and after.window_ticks - before.window_ticks == one_if(@residents[room].has_window_open)
+  }
+
+  // A report is never rewritten, and each morning starts a blank page. With the claims on Dorm,
+  // that puts everything above in the day on which it happened.
+  claim @now == old @now + 1
+  claim @reports[..(old @reports).size] == old @reports
+  claim if @now % 240 == 0 { @today == Ledger.new() }
+
+  // Only the caretaker touches the controls.
+  claim @controls == old @controls
 
   @burn_oil()
   for room in 0..room_count { @let_resident_react(room) }
