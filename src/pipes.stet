@@ -9,7 +9,7 @@
 // The flow through a part is its *opening* times the *drive* across it, which is the square root of
 // the drop in pressure. Each length of pipe uses up some pressure, and the more water it carries
 // the more it uses. That starves the far rooms, and is why closing a near valve feeds them.
-part proofs/pipes
+part proofs/pipes, proofs/pipe_gaps, proofs/pipe_gains
 
 import ./plan { Room, room_count }
 
@@ -85,4 +85,24 @@ pub proof fn closing_a_valve_feeds_the_others(
   claim flow(after, pump, other) >= flow(before, pump, other)
 
   tighter_valves_raise_drive(before, after, pump, other)
+}
+
+// And even by one notch, it gives more to every open radiator that's farther from the boiler.
+pub proof fn closing_a_valve_feeds_the_far_rooms(
+  before: Valves,
+  after: Valves,
+  closed: Room,
+  pump: PumpSpeed,
+  farther: Room,
+) {
+  require after[closed] < before[closed]
+  require every room in 0..room_count { room == closed or after[room] == before[room] }
+  require farther > closed, before[farther] > 0
+
+  claim flow(after, pump, farther) > flow(before, pump, farther)
+
+  gain_at_the_valve(before, after, pump, closed, farther)
+  gain_lasts(before, after, pump, closed, farther)
+  prove gain_at(before, after, pump, farther) >= 19
+  mul_monotonic(19, gain_at(before, after, pump, farther), valve_openings[before[farther]])
 }

@@ -1,0 +1,240 @@
+// Why the radiators beyond a valve really gain when it's turned down, in spite of rounding.
+//
+// One notch cuts the load by at least 200, and a gain of 19 in the drive is a milliliter an hour
+// even through the narrowest valve. To get from one to the other, look at the loads on the way to
+// the valve. A heavy load is sensitive, so the cut makes a large gain there. If they're all light,
+// the drive is still strong, and a small part of it is enough. Either gain lasts to the loop's end.
+//
+// The numbers here belong to the constants in pipes.stet. The prover checks each of them, and names
+// the lemma to revisit if a constant changes.
+part of pipes
+
+// At each room, the load with every valve open, and the drive that then reaches its length of pipe
+// from the slowest pump.
+const most_load = [
+  26_320, 26_304, 26_270, 26_197, 26_039, 25_703, 25_005, 23_624, 21_116, 17_151, 11_897, 6000,
+]
+
+const least_drive = [
+  200_000, 154_462, 119_321, 92_223, 71_357, 55_346, 43_149, 33_998, 27_351, 22_828, 20_120, 18_858,
+]
+
+// The gain at each room that leaves 19 at the last one, whatever the loads in between.
+const lasting_gain = [182, 140, 108, 83, 64, 49, 38, 30, 25, 22, 20, 19]
+
+// The most that a load can be at each room, if some load before it is light.
+const still_light = [6000, 6120, 6250, 6390, 6540, 6700, 6870, 7050, 7240, 7450, 7680, 7930]
+
+spec fn drive_into(valves: Valves, pump: PumpSpeed, room: Room) -> Int {
+  if room == 0 { pump * drive_per_speed } else { exact_drive(valves, pump, room - 1) }
+}
+
+spec fn gain_at(before: Valves, after: Valves, pump: PumpSpeed, room: Room) -> Int {
+  exact_drive(after, pump, room) - exact_drive(before, pump, room)
+}
+
+spec fn cut_at(before: Valves, after: Valves, room: Room) -> Int {
+  exact_load(before, room) - exact_load(after, room)
+}
+
+proof fn load_is_limited(valves: Valves, room: Room) {
+  decreases room_count - room
+
+  claim exact_load(valves, room) <= most_load[room]
+
+  if room + 1 < room_count {
+    load_is_limited(valves, room + 1)
+    lighter_load_leaves_more(exact_load(valves, room + 1), most_load[room + 1])
+    prove 6000 + exact_through(most_load[room + 1]) <= most_load[room] by { cases room }
+  }
+}
+
+// A pipe whose load is at most `load` passes on at least that load's share.
+proof fn pipe_keeps_drive(valves: Valves, pump: PumpSpeed, room: Room, drive: Int, load: Int) {
+  require 0 <= drive <= drive_into(valves, pump, room), exact_load(valves, room) <= load
+
+  claim exact_drive(valves, pump, room) >= drive * exact_share(load) / pipe
+
+  lighter_load_leaves_more(exact_load(valves, room), load)
+}
+
+proof fn drive_is_never_weak(valves: Valves, pump: PumpSpeed, room: Room) {
+  claim drive_into(valves, pump, room) >= least_drive[room]
+
+  if room > 0 {
+    spec last = room - 1
+    drive_is_never_weak(valves, pump, last)
+    load_is_limited(valves, last)
+    pipe_keeps_drive(valves, pump, last, least_drive[last], most_load[last])
+    prove least_drive[last] * exact_share(most_load[last]) / pipe >= least_drive[room] by {
+      cases room
+    }
+  }
+}
+
+// An open radiator is felt all the way back to the pump.
+proof fn open_valve_is_a_load(valves: Valves, open: Room, room: Room) {
+  require valves[open] > 0, room <= open
+  decreases room_count - room
+
+  claim exact_load(valves, room) >= 639 + room
+
+  if room < open {
+    open_valve_is_a_load(valves, open, room + 1)
+    lighter_load_leaves_more(640 + room, exact_load(valves, room + 1))
+    prove exact_through(640 + room) >= 639 + room by { cases room }
+  }
+}
+
+// A pipe passes on its share of a gain.
+proof fn pipe_keeps_gain(
+  before: Valves,
+  after: Valves,
+  pump: PumpSpeed,
+  room: Room,
+  gain: Int,
+  load: Int,
+) {
+  require is_tighter(after, before), room > 0
+  require 0 <= gain <= gain_at(before, after, pump, room - 1), exact_load(before, room) <= load
+
+  claim gain_at(before, after, pump, room) >= gain * exact_share(load) / pipe
+
+  spec (share, new_share) =
+    (exact_share(exact_load(before, room)), exact_share(exact_load(after, room)))
+  spec (drive, new_drive) = (drive_into(before, pump, room), drive_into(after, pump, room))
+  tighter_valves_lighten_load(before, after, room)
+  lighter_load_leaves_more(exact_load(after, room), exact_load(before, room))
+  lighter_load_leaves_more(exact_load(before, room), load)
+  mul_monotonic(exact_share(load), share, gain)
+  mul_monotonic(drive + gain, new_drive, share)
+  mul_monotonic(share, new_share, new_drive)
+  prove new_drive * new_share >= drive * share + gain * exact_share(load)
+}
+
+// A pipe whose share grows by `step` makes a gain of its own.
+proof fn pipe_makes_gain(
+  before: Valves,
+  after: Valves,
+  pump: PumpSpeed,
+  room: Room,
+  least: Int,
+  step: Int,
+) {
+  require is_tighter(after, before), 0 <= least <= drive_into(before, pump, room), 0 <= step
+  require exact_share(exact_load(after, room)) >= exact_share(exact_load(before, room)) + step
+
+  claim gain_at(before, after, pump, room) >= least * step / pipe
+
+  spec (share, new_share) =
+    (exact_share(exact_load(before, room)), exact_share(exact_load(after, room)))
+  spec (drive, new_drive) = (drive_into(before, pump, room), drive_into(after, pump, room))
+  if room > 0 { tighter_valves_raise_drive(before, after, pump, room - 1) }
+  mul_monotonic(least, drive, step)
+  mul_monotonic(share + step, new_share, drive)
+  mul_monotonic(drive, new_drive, new_share)
+  prove new_drive * new_share >= drive * share + least * step
+}
+
+proof fn heavy_load_gains(before: Valves, after: Valves, pump: PumpSpeed, room: Room, cut: Int) {
+  require is_tighter(after, before), exact_load(before, room) >= light_limit
+  require 60 <= cut <= 200, cut <= cut_at(before, after, room)
+
+  claim gain_at(before, after, pump, room) >= least_drive[room] * (cut / 6) / pipe
+
+  load_is_limited(before, room)
+  heavy_cut_raises_share(exact_load(before, room), cut)
+  lighter_load_leaves_more(exact_load(after, room), exact_load(before, room) - cut)
+  drive_is_never_weak(before, pump, room)
+  pipe_makes_gain(before, after, pump, room, least_drive[room], cut / 6)
+}
+
+// On the way to the valve, either a heavy load has made a gain, or the drive is still strong.
+proof fn gain_or_strong_drive(before: Valves, after: Valves, pump: PumpSpeed, room: Room) {
+  require is_tighter(after, before), room <= 10, cut_at(before, after, room) >= 60 + 14 * room
+
+  claim gain_at(before, after, pump, room) >= 30 - room
+    or drive_into(before, pump, room) >= 200_000 - 3500 * room
+      and exact_load(before, room) <= light_limit
+
+  spec cut = 60 + 14 * room
+  spec load = exact_load(before, room)
+  if load > light_limit {
+    heavy_load_gains(before, after, pump, room, cut)
+    prove least_drive[room] * (cut / 6) / pipe >= 30 - room by { cases room }
+  } else if room > 0 {
+    light_cut_carries_upstream(load, cut)
+    lighter_load_leaves_more(exact_load(after, room), load - cut)
+    prove cut_at(before, after, room - 1) >= cut - 14
+    gain_or_strong_drive(before, after, pump, room - 1)
+    if gain_at(before, after, pump, room - 1) >= 31 - room {
+      pipe_keeps_gain(before, after, pump, room, 31 - room, light_limit)
+      prove gain_at(before, after, pump, room) >= 30 - room
+    } else {
+      pipe_keeps_drive(before, pump, room - 1, 203_500 - 3500 * room, light_limit)
+      prove drive_into(before, pump, room) >= 200_000 - 3500 * room
+    }
+  }
+}
+
+// The gain is large enough for any loads beyond this room, or else they're too light to wear it
+// away.
+spec fn has_lasting_gain(before: Valves, after: Valves, pump: PumpSpeed, room: Room) -> Bool {
+  gain = gain_at(before, after, pump, room)
+  gain >= lasting_gain[room] or gain >= 30 - room and exact_load(before, room) <= still_light[room]
+}
+
+proof fn gain_at_the_valve(
+  before: Valves,
+  after: Valves,
+  pump: PumpSpeed,
+  closed: Room,
+  open: Room,
+) {
+  require is_tighter(after, before), after[closed] < before[closed], closed < open, before[open] > 0
+
+  claim has_lasting_gain(before, after, pump, closed)
+
+  spec load = exact_load(before, closed)
+  tighter_valves_lighten_load(before, after, closed + 1)
+  lighter_load_leaves_more(exact_load(after, closed + 1), exact_load(before, closed + 1))
+  prove cut_at(before, after, closed) >= 200
+  if load > light_limit {
+    heavy_load_gains(before, after, pump, closed, 200)
+    prove least_drive[closed] * 33 / pipe >= lasting_gain[closed]
+  } else {
+    gain_or_strong_drive(before, after, pump, closed)
+    if gain_at(before, after, pump, closed) < 30 - closed {
+      open_valve_is_a_load(before, open, closed + 1)
+      lighter_load_leaves_more(640, exact_load(before, closed + 1))
+      light_cut_raises_share(load)
+      lighter_load_leaves_more(exact_load(after, closed), load - 200)
+      pipe_makes_gain(before, after, pump, closed, 200_000 - 3500 * closed, 6)
+    }
+  }
+}
+
+proof fn gain_lasts(before: Valves, after: Valves, pump: PumpSpeed, from: Room, room: Room) {
+  require is_tighter(after, before), has_lasting_gain(before, after, pump, from), from <= room
+
+  claim has_lasting_gain(before, after, pump, room)
+
+  if from < room {
+    spec last = room - 1
+    gain_lasts(before, after, pump, from, last)
+    if gain_at(before, after, pump, last) >= lasting_gain[last] {
+      load_is_limited(before, room)
+      pipe_keeps_gain(before, after, pump, room, lasting_gain[last], most_load[room])
+      prove lasting_gain[last] * exact_share(most_load[room]) / pipe >= lasting_gain[room] by {
+        cases room
+      }
+    } else {
+      prove exact_through(still_light[room]) > still_light[last] by { cases room }
+      if exact_load(before, room) > still_light[room] {
+        lighter_load_leaves_more(still_light[room], exact_load(before, room))
+      }
+
+      pipe_keeps_gain(before, after, pump, room, 30 - last, 8000)
+    }
+  }
+}
