@@ -87,22 +87,30 @@ pub proof fn closing_a_valve_feeds_the_others(
   tighter_valves_raise_drive(before, after, pump, other)
 }
 
-// And even by one notch, it gives more to every open radiator that's farther from the boiler.
+// And the water really goes somewhere. Even one notch gives more to every open radiator beyond the
+// valve, or if there's none, to the last open one before it. One that's nearer the boiler may gain
+// less than a milliliter an hour, which rounds away.
 pub proof fn closing_a_valve_feeds_the_far_rooms(
   before: Valves,
   after: Valves,
   closed: Room,
   pump: PumpSpeed,
-  farther: Room,
+  other: Room,
 ) {
   require after[closed] < before[closed]
   require every room in 0..room_count { room == closed or after[room] == before[room] }
-  require farther > closed, before[farther] > 0
+  require other != closed, before[other] > 0
+  require other > closed
+    or every room in other + 1..room_count { room == closed or before[room] == 0 }
 
-  claim flow(after, pump, farther) > flow(before, pump, farther)
+  claim flow(after, pump, other) > flow(before, pump, other)
 
-  gain_at_the_valve(before, after, pump, closed, farther)
-  gain_lasts(before, after, pump, closed, farther)
-  prove gain_at(before, after, pump, farther) >= 19
-  mul_monotonic(19, gain_at(before, after, pump, farther), valve_openings[before[farther]])
+  if other > closed {
+    gain_at_the_valve(before, after, pump, closed, other)
+    gain_lasts(before, after, pump, closed, other)
+  } else {
+    gain_before_the_valve(before, after, pump, closed, other)
+  }
+
+  lasting_gain_feeds(before, after, pump, other)
 }

@@ -55,3 +55,42 @@ test "on each way round the loop, the drops in pressure add up to the pump's" (
     expect ((lost_in_pipes + lost_in_valve) / pump_pressure - 1.0).abs() < 0.002
   }
 }
+
+test "turning a valve down gives the others more in all, unless they're all shut" (
+  valves: Valves,
+  pump: PumpSpeed,
+  closed: Room,
+  to: Valve,
+) {
+  if to >= valves[closed] { return }
+  before = flows(valves, pump)
+  after = flows(with_valve(valves, closed, to), pump)
+  others_before = before.sum() - before[closed]
+  others_after = after.sum() - after[closed]
+  are_all_shut = with_valve(valves, closed, 0).all(valve => valve == 0)
+  expect if are_all_shut { others_after == 0 } else { others_after > others_before }
+}
+
+test "the least notch is felt by the one other open radiator, wherever that is" {
+  for closed in 0..room_count {
+    for other in 0..room_count {
+      if other == closed { continue }
+      valves = with_valve([0; room_count], other, 1)
+      expect flow(with_valve(valves, closed, 1), 1, other)
+        > flow(with_valve(valves, closed, 2), 1, other)
+    }
+  }
+}
+
+test "a nearly shut radiator by the boiler can gain too little to count, while the far one gains" {
+  before: Valves = [1, 9, 9, 1, 9, 9, 9, 9, 9, 9, 9, 9]
+  after = with_valve(before, 10, 8)
+  expect flow(after, 1, 0) == flow(before, 1, 0) and flow(after, 1, 11) > flow(before, 1, 11)
+}
+
+test "a faster pump gives every open radiator more" (valves: Valves, room: Room) {
+  if valves[room] == 0 { return }
+  for pump in 2..=top_speed {
+    expect flow(valves, pump, room) > flow(valves, pump - 1, room) > 0
+  }
+}

@@ -172,7 +172,10 @@ proof fn gain_or_strong_drive(before: Valves, after: Valves, pump: PumpSpeed, ro
       prove gain_at(before, after, pump, room) >= 30 - room
     } else {
       pipe_keeps_drive(before, pump, room - 1, 203_500 - 3500 * room, light_limit)
-      prove drive_into(before, pump, room) >= 200_000 - 3500 * room
+      prove exact_share(light_limit) == 31_451
+      prove (203_500 - 3500 * room) * exact_share(light_limit) / pipe >= 200_000 - 3500 * room by {
+        cases room
+      }
     }
   }
 }
@@ -182,6 +185,27 @@ proof fn gain_or_strong_drive(before: Valves, after: Valves, pump: PumpSpeed, ro
 spec fn has_lasting_gain(before: Valves, after: Valves, pump: PumpSpeed, room: Room) -> Bool {
   gain = gain_at(before, after, pump, room)
   gain >= lasting_gain[room] or gain >= 30 - room and exact_load(before, room) <= still_light[room]
+}
+
+// A whole notch's cut makes such a gain, in a load that's two open radiators or more.
+proof fn full_cut_gains(before: Valves, after: Valves, pump: PumpSpeed, room: Room) {
+  require is_tighter(after, before), room <= 10
+  require cut_at(before, after, room) >= 200, exact_load(before, room) >= 1250
+
+  claim has_lasting_gain(before, after, pump, room)
+
+  spec load = exact_load(before, room)
+  if load > light_limit {
+    heavy_load_gains(before, after, pump, room, 200)
+    prove least_drive[room] * 33 / pipe >= lasting_gain[room]
+  } else {
+    gain_or_strong_drive(before, after, pump, room)
+    if gain_at(before, after, pump, room) < 30 - room {
+      light_cut_raises_share(load)
+      lighter_load_leaves_more(exact_load(after, room), load - 200)
+      pipe_makes_gain(before, after, pump, room, 200_000 - 3500 * room, 6)
+    }
+  }
 }
 
 proof fn gain_at_the_valve(
@@ -195,23 +219,11 @@ proof fn gain_at_the_valve(
 
   claim has_lasting_gain(before, after, pump, closed)
 
-  spec load = exact_load(before, closed)
   tighter_valves_lighten_load(before, after, closed + 1)
   lighter_load_leaves_more(exact_load(after, closed + 1), exact_load(before, closed + 1))
-  prove cut_at(before, after, closed) >= 200
-  if load > light_limit {
-    heavy_load_gains(before, after, pump, closed, 200)
-    prove least_drive[closed] * 33 / pipe >= lasting_gain[closed]
-  } else {
-    gain_or_strong_drive(before, after, pump, closed)
-    if gain_at(before, after, pump, closed) < 30 - closed {
-      open_valve_is_a_load(before, open, closed + 1)
-      lighter_load_leaves_more(640, exact_load(before, closed + 1))
-      light_cut_raises_share(load)
-      lighter_load_leaves_more(exact_load(after, closed), load - 200)
-      pipe_makes_gain(before, after, pump, closed, 200_000 - 3500 * closed, 6)
-    }
-  }
+  open_valve_is_a_load(before, open, closed + 1)
+  lighter_load_leaves_more(640, exact_load(before, closed + 1))
+  full_cut_gains(before, after, pump, closed)
 }
 
 proof fn gain_lasts(before: Valves, after: Valves, pump: PumpSpeed, from: Room, room: Room) {
@@ -237,4 +249,92 @@ proof fn gain_lasts(before: Valves, after: Valves, pump: PumpSpeed, from: Room, 
       pipe_keeps_gain(before, after, pump, room, 30 - last, 8000)
     }
   }
+}
+
+proof fn lasting_gain_feeds(before: Valves, after: Valves, pump: PumpSpeed, room: Room) {
+  require has_lasting_gain(before, after, pump, room), after[room] == before[room] > 0
+
+  claim exact_flow(after, pump, room) > exact_flow(before, pump, room)
+
+  prove gain_at(before, after, pump, room) >= 19
+
+  mul_monotonic(19, gain_at(before, after, pump, room), valve_openings[before[room]])
+}
+
+// The most that a length of pipe takes off the load of one radiator, at each notch of its valve.
+const lone_loss = [0, 1, 1, 1, 2, 4, 8, 18, 42, 103]
+
+// The least and the most that such a load can be, after this many lengths of pipe.
+spec fn least_lone(valve: Valve, lengths: Int) -> Int {
+  valve_openings[valve] - lengths * lone_loss[valve]
+}
+
+spec fn most_lone(valve: Valve, lengths: Int) -> Int { max(valve_openings[valve] - lengths, 0) }
+
+proof fn lone_load_barely_fades(valves: Valves, lone: Room, room: Room) {
+  require room <= lone, every other in room..room_count { other == lone or valves[other] == 0 }
+  decreases room_count - room
+
+  spec (valve, lengths) = (valves[lone], lone - room)
+  claim least_lone(valve, lengths) <= exact_load(valves, room) <= most_lone(valve, lengths)
+
+  if room < lone {
+    lone_load_barely_fades(valves, lone, room + 1)
+    lone_load_after_pipe(valve, lengths - 1, exact_load(valves, room + 1))
+  } else if room + 1 < room_count {
+    shut_valves_are_no_load(valves, room + 1)
+  }
+}
+
+proof fn shut_valves_are_no_load(valves: Valves, room: Room) {
+  require every other in room..room_count { valves[other] == 0 }
+  decreases room_count - room
+
+  claim exact_load(valves, room) == 0
+
+  if room + 1 < room_count { shut_valves_are_no_load(valves, room + 1) }
+}
+
+proof fn lone_load_after_pipe(valve: Valve, lengths: Room, load: Int) {
+  require least_lone(valve, lengths) <= load <= most_lone(valve, lengths)
+
+  claim least_lone(valve, lengths + 1) <= exact_through(load) <= most_lone(valve, lengths + 1)
+
+  lighter_load_leaves_more(least_lone(valve, lengths), load)
+  lighter_load_leaves_more(load, most_lone(valve, lengths))
+  prove exact_through(least_lone(valve, lengths)) >= least_lone(valve, lengths + 1) by {
+    cases valve
+    cases lengths
+  }
+
+  prove exact_through(most_lone(valve, lengths)) <= most_lone(valve, lengths + 1) by {
+    cases valve
+    cases lengths
+  }
+}
+
+// If nothing is open beyond the valve, its whole cut reaches the last open radiator before it.
+proof fn gain_before_the_valve(
+  before: Valves,
+  after: Valves,
+  pump: PumpSpeed,
+  closed: Room,
+  open: Room,
+) {
+  require is_tighter(after, before), after[closed] < before[closed], open < closed, before[open] > 0
+  require every other in open + 1..room_count { other == closed or before[other] == 0 }
+
+  claim has_lasting_gain(before, after, pump, open)
+
+  spec lengths = closed - open
+  lone_load_barely_fades(before, closed, open + 1)
+  lone_load_barely_fades(after, closed, open + 1)
+  lone_load_after_pipe(before[closed], lengths - 1, exact_load(before, open + 1))
+  lone_load_after_pipe(after[closed], lengths - 1, exact_load(after, open + 1))
+  prove least_lone(before[closed], lengths) >= most_lone(after[closed], lengths) + 200 by {
+    cases before[closed]
+  }
+
+  prove least_lone(before[closed], lengths) >= 600 by { cases before[closed] }
+  full_cut_gains(before, after, pump, open)
 }
