@@ -11,4 +11,5 @@ pub fn reading(celsius: F64) -> Reading {
 pub fn degrees_text(reading: Reading) -> Text { "{(F64(reading) / 10.0).to_fixed(1)}°" }
 
 expect reading(17.96) == 180 and reading(-0.26) == -3
+expect reading(17.949) == 179 and reading(24.049) == 240 and reading(24.051) == 241
 expect degrees_text(180) == "18.0°" and degrees_text(-3) == "-0.3°"

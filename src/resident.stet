@@ -48,6 +48,12 @@ pub table habits(room: Room) -> Habits {
   11 => Habits { name: "Lena", opens_window_at: 245, patience: 35 }
 }
 
+// Everyone opens the window by 26°, and complains after two to six hours of discomfort.
+pub proof fn habits_are_ordinary(room: Room) {
+  claim 245 <= habits(room).opens_window_at <= 260
+  claim 20 <= habits(room).patience <= 60
+}
+
 pub data Resident {
   has_window_open: Bool = false,
   has_door_propped: Bool = false,
@@ -63,6 +69,9 @@ pub fn Resident.reacting_to(self, reading: Reading, habits: Habits) -> Resident 
   claim if 180 <= reading <= 240 { not result.is_complaining }
   claim if reading < 180 { not result.has_window_open }
   claim if result.has_window_open and not @has_window_open { reading > 240 }
+
+  // An overheated student does open the window.
+  claim if reading >= habits.opens_window_at { result.has_window_open }
 
   // Nobody suffers in silence for ever.
   claim if reading < 180 or reading > 240 {
