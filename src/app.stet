@@ -66,6 +66,19 @@ pub fn App.change_pace(edit self) { @pace = @pace.next }
 pub fn App.is_running(self) -> Bool { @page is none and not @is_paused and not @dorm.is_over() }
 
 pub fn App.tick(edit self) {
+  // The storm waits behind any page, and while it's paused.
+  claim if old @page is not none or old @is_paused { identical(@dorm, old @dorm) }
+
+  // Otherwise it moves on by one tick, until it's over.
+  claim if old @page is none and not old @is_paused and old @dorm.now < clock.storm_ticks {
+    @dorm.now == old @dorm.now + 1
+  }
+
+  // Each morning brings the report on the day that has just ended.
+  claim if @dorm.now > old @dorm.now and @dorm.now % 240 == 0 {
+    @is_paused and @page is some(:report(day)) and day + 1 == @dorm.now / 240
+  }
+
   if not @is_running() { return }
   before = @dorm
   @dorm.tick()

@@ -55,3 +55,12 @@ expect Item { at: 5, room: 11, reading: 152, deed: :complains }.sentence()
 
 expect Item { at: 0, room: 0, reading: 236, deed: :props_door }.sentence()
   == "07:00 Ada in 101, at 23.6°, props the door for some air."
+
+expect Item { at: 5, room: 3, reading: 252, deed: :complains }.sentence()
+  == "07:30 Dara in 104, at 25.2°, complains: \"It's a sauna in here.\""
+
+expect Item { at: 0, room: 1, reading: 255, deed: :opens_window }.sentence()
+  == "07:00 Bruno in 102, at 25.5°, throws the window open."
+
+expect Item { at: 0, room: 10, reading: 159, deed: :props_door }.sentence()
+  == "07:00 Kiran in 111, at 15.9°, props the door, hoping for the hall's heat."

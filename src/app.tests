@@ -1,0 +1,79 @@
+import ./plan { room_count }
+import ./degrees
+
+// Returns a game whose clock is running.
+fn running(controls: Controls) -> App {
+  var app = App.new()
+  app.restart(controls)
+  app.toggle_pause()
+  app
+}
+
+// Walks to a place from the first room.
+fn App.select(edit self, place: Place) {
+  :room(room) = place else return @move_selection(0, 1)
+  for _ in 0..room / 2 { @move_selection(1, 0) }
+  for _ in 0..room % 2 * 2 { @move_selection(0, 1) }
+}
+
+test "a valve or the thermostat changes just where the selection is" (
+  controls: Controls,
+  valve: Valve,
+) {
+  for room in 0..room_count {
+    var app = running(controls), expected = controls
+    app.select(:room(room))
+    app.set_valve(valve)
+    expected.valves[room] = valve
+    expect app.dorm == Dorm.new(expected)
+
+    app.turn_valve(-1)
+    app.move_thermostat()
+    expected.valves[room] = max(valve - 1, 0)
+    expected.thermostat = :room(room)
+    expect app.dorm == Dorm.new(expected)
+  }
+}
+
+test "the pace goes back and forth, and is kept when the storm starts again" {
+  var app = App.new()
+  app.change_pace()
+  app.restart(Controls {})
+  expect app.pace == :fast
+  app.change_pace()
+  expect app.pace == :normal
+}
+
+test "the news tells each deed once, with its own room, time and temperature" (controls: Controls) {
+  var app = running(controls), expected = List<news.Item>()
+  for at in 0..240 {
+    before = app.dorm
+    app.tick()
+    for room in 0..room_count {
+      (was, now) = (before.residents[room], app.dorm.residents[room])
+      reading = degrees.reading(before.temperatures.rooms[room])
+      item = news.Item { at, room, reading, deed: :complains }
+      if now.has_door_propped > was.has_door_propped {
+        expected.push(news.Item { ..item, deed: :props_door })
+      }
+
+      if now.has_window_open > was.has_window_open {
+        expected.push(news.Item { ..item, deed: :opens_window })
+      }
+
+      if now.is_complaining { expected.push(item) }
+    }
+  }
+
+  expect app.news == expected
+}
+
+test "a headline lasts for six hours, and a complaint's mark for one" {
+  var app = running(Controls {})
+  for _ in 0..100 { app.tick() }
+  age = each(1, 10, 11, 60, 61)
+  complaint = news.Item { at: 100 - age, room: 4, reading: 170, deed: :complains }
+  app.news = [complaint]
+  expect app.headline() == if age <= 60 { some(complaint) } else { none }
+  expect app.has_just_complained(4) == (age <= 10)
+}
