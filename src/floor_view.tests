@@ -174,3 +174,22 @@ test "the legend has the cold colors under the word cold, and the hot ones under
   expect shown.rows[row + 1][cold].style == temperature_style(0)
   expect shown.rows[row + 1][cold + 9].style == temperature_style(400)
 }
+
+test "the flames follow the fire, and the pipes show arrows unless every valve is shut" {
+  var controls = Controls { valves: [0; room_count] }
+  still = Plan.of(running(controls))
+  expect still.text_at(2, 6, 9) == "▲".repeat(9) and still.text_at(13, 7, 63) == "═".repeat(63)
+
+  controls.valves[5] = 1
+  controls.thermostat = :room(0)
+  flowing = Plan.of(running(controls))
+  expect flowing.text_at(2, 6, 9).is_blank() and flowing.text_at(13, 7, 63).contains("»")
+}
+
+test "the gauges follow the storm" {
+  var app = running(Controls {})
+  wait(edit app, 720)
+  shown = Plan.of(app)
+  expect List.filled_by(3, line => shown.text_at(0, 1 + line, 12))
+    == [" -23.0° out ", " wind 23m/s ", " east       "]
+}

@@ -97,5 +97,7 @@ fn table_row(title: Str, cells: [Text]) -> Text {
 test "the verdict follows the hours" {
   expect verdict(0).starts_with("Nobody") and verdict(1).starts_with("Well")
   expect verdict(1500).starts_with("Much")
+  expect verdict(422).starts_with("Well") and verdict(423).starts_with("Much")
+  expect verdict(2112).starts_with("Much") and verdict(2113).starts_with("A hard week")
   expect verdict(untouched.total().uncomfortable_ticks()).starts_with("A hard week")
 }

@@ -118,6 +118,7 @@ test "a complaint is marked on the plan, told in the news and counted" {
   expect screen.contains(" !! ") and game.app.has_just_complained(0)
   expect screen.contains("101: radiator 0 W, and today 3.0 h cold, 0.0 h hot, 1 complaint.")
   expect screen.contains("Ada in 101") and screen.contains("complains: ")
+  expect color_of(game.frame(), "complains: ") == :yellow
   game.wait(600ms)
   expect not game.app.has_just_complained(0)
 }
@@ -249,6 +250,21 @@ test "a report's columns and rows are headed by what they hold" {
   screen = game.screen()
   expect has_line(screen, "Room           Hours cold    Hours hot  Window open   Complaints")
   expect screen.contains("│ 101 Ada ") and screen.contains("│ 112 Lena ")
+}
+
+// The color of the writing that holds this text.
+fn color_of(frame: Frame, text: Str) -> tui.Color {
+  runs = frame.runs().flat_map(row => row)
+  run = runs.first_where(each => each.text.contains(text)) else panic("it doesn't show {text}")
+  run.style.color
+}
+
+test "in a report, a cold room's row is cyan and a hot one's yellow" {
+  var game = after("{right}0")
+  game.run_to_morning()
+  frame = game.frame()
+  expect color_of(frame, "101 Ada     ") == :yellow and color_of(frame, "103 Chen    ") == :cyan
+  expect color_of(frame, "112 Lena    ") == :usual
 }
 
 test "the summary compares the caretaker's storm with one that's left alone" {
