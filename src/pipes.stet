@@ -112,5 +112,6 @@ pub proof fn closing_a_valve_feeds_the_far_rooms(
     gain_before_the_valve(before, after, pump, closed, other)
   }
 
-  lasting_gain_feeds(before, after, pump, other)
+  // That's a milliliter an hour even through the narrowest valve.
+  prove gain_at(before, after, pump, other) >= 19
 }

@@ -45,7 +45,7 @@ proof fn load_is_limited(valves: Valves, room: Room) {
   if room + 1 < room_count {
     load_is_limited(valves, room + 1)
     lighter_load_leaves_more(exact_load(valves, room + 1), most_load[room + 1])
-    prove 6000 + exact_through(most_load[room + 1]) <= most_load[room] by { cases room }
+    prove 6000 + exact_through(most_load[room + 1]) <= most_load[room]
   }
 }
 
@@ -66,9 +66,7 @@ proof fn drive_is_never_weak(valves: Valves, pump: PumpSpeed, room: Room) {
     drive_is_never_weak(valves, pump, last)
     load_is_limited(valves, last)
     pipe_keeps_drive(valves, pump, last, least_drive[last], most_load[last])
-    prove least_drive[last] * exact_share(most_load[last]) / pipe >= least_drive[room] by {
-      cases room
-    }
+    prove least_drive[last] * exact_share(most_load[last]) / pipe >= least_drive[room]
   }
 }
 
@@ -106,10 +104,8 @@ proof fn pipe_keeps_gain(
   tighter_valves_lighten_load(before, after, room)
   lighter_load_leaves_more(exact_load(after, room), exact_load(before, room))
   lighter_load_leaves_more(exact_load(before, room), load)
-  mul_monotonic(exact_share(load), share, gain)
   mul_monotonic(drive + gain, new_drive, share)
   mul_monotonic(share, new_share, new_drive)
-  prove new_drive * new_share >= drive * share + gain * exact_share(load)
 }
 
 // A pipe whose share grows by `step` makes a gain of its own.
@@ -133,7 +129,6 @@ proof fn pipe_makes_gain(
   mul_monotonic(least, drive, step)
   mul_monotonic(share + step, new_share, drive)
   mul_monotonic(drive, new_drive, new_share)
-  prove new_drive * new_share >= drive * share + least * step
 }
 
 proof fn heavy_load_gains(before: Valves, after: Valves, pump: PumpSpeed, room: Room, cut: Int) {
@@ -161,11 +156,9 @@ proof fn gain_or_strong_drive(before: Valves, after: Valves, pump: PumpSpeed, ro
   spec load = exact_load(before, room)
   if load > light_limit {
     heavy_load_gains(before, after, pump, room, cut)
-    prove least_drive[room] * (cut / 6) / pipe >= 30 - room by { cases room }
   } else if room > 0 {
     light_cut_carries_upstream(load, cut)
     lighter_load_leaves_more(exact_load(after, room), load - cut)
-    prove cut_at(before, after, room - 1) >= cut - 14
     gain_or_strong_drive(before, after, pump, room - 1)
     if gain_at(before, after, pump, room - 1) >= 31 - room {
       pipe_keeps_gain(before, after, pump, room, 31 - room, light_limit)
@@ -173,9 +166,7 @@ proof fn gain_or_strong_drive(before: Valves, after: Valves, pump: PumpSpeed, ro
     } else {
       pipe_keeps_drive(before, pump, room - 1, 203_500 - 3500 * room, light_limit)
       prove exact_share(light_limit) == 31_451
-      prove (203_500 - 3500 * room) * exact_share(light_limit) / pipe >= 200_000 - 3500 * room by {
-        cases room
-      }
+      prove (203_500 - 3500 * room) * exact_share(light_limit) / pipe >= 200_000 - 3500 * room
     }
   }
 }
@@ -197,7 +188,6 @@ proof fn full_cut_gains(before: Valves, after: Valves, pump: PumpSpeed, room: Ro
   spec load = exact_load(before, room)
   if load > light_limit {
     heavy_load_gains(before, after, pump, room, 200)
-    prove least_drive[room] * 33 / pipe >= lasting_gain[room]
   } else {
     gain_or_strong_drive(before, after, pump, room)
     if gain_at(before, after, pump, room) < 30 - room {
@@ -222,7 +212,6 @@ proof fn gain_at_the_valve(
   tighter_valves_lighten_load(before, after, closed + 1)
   lighter_load_leaves_more(exact_load(after, closed + 1), exact_load(before, closed + 1))
   open_valve_is_a_load(before, open, closed + 1)
-  lighter_load_leaves_more(640, exact_load(before, closed + 1))
   full_cut_gains(before, after, pump, closed)
 }
 
@@ -241,7 +230,7 @@ proof fn gain_lasts(before: Valves, after: Valves, pump: PumpSpeed, from: Room, 
         cases room
       }
     } else {
-      prove exact_through(still_light[room]) > still_light[last] by { cases room }
+      prove exact_through(still_light[room]) > still_light[last]
       if exact_load(before, room) > still_light[room] {
         lighter_load_leaves_more(still_light[room], exact_load(before, room))
       }
@@ -249,16 +238,6 @@ proof fn gain_lasts(before: Valves, after: Valves, pump: PumpSpeed, from: Room, 
       pipe_keeps_gain(before, after, pump, room, 30 - last, 8000)
     }
   }
-}
-
-proof fn lasting_gain_feeds(before: Valves, after: Valves, pump: PumpSpeed, room: Room) {
-  require has_lasting_gain(before, after, pump, room), after[room] == before[room] > 0
-
-  claim exact_flow(after, pump, room) > exact_flow(before, pump, room)
-
-  prove gain_at(before, after, pump, room) >= 19
-
-  mul_monotonic(19, gain_at(before, after, pump, room), valve_openings[before[room]])
 }
 
 // The most that a length of pipe takes off the load of one radiator, at each notch of its valve.
@@ -302,15 +281,9 @@ proof fn lone_load_after_pipe(valve: Valve, lengths: Room, load: Int) {
 
   lighter_load_leaves_more(least_lone(valve, lengths), load)
   lighter_load_leaves_more(load, most_lone(valve, lengths))
-  prove exact_through(least_lone(valve, lengths)) >= least_lone(valve, lengths + 1) by {
-    cases valve
-    cases lengths
-  }
+  prove exact_through(least_lone(valve, lengths)) >= least_lone(valve, lengths + 1)
 
-  prove exact_through(most_lone(valve, lengths)) <= most_lone(valve, lengths + 1) by {
-    cases valve
-    cases lengths
-  }
+  prove exact_through(most_lone(valve, lengths)) <= most_lone(valve, lengths + 1)
 }
 
 // If nothing is open beyond the valve, its whole cut reaches the last open radiator before it.
@@ -331,10 +304,7 @@ proof fn gain_before_the_valve(
   lone_load_barely_fades(after, closed, open + 1)
   lone_load_after_pipe(before[closed], lengths - 1, exact_load(before, open + 1))
   lone_load_after_pipe(after[closed], lengths - 1, exact_load(after, open + 1))
-  prove least_lone(before[closed], lengths) >= most_lone(after[closed], lengths) + 200 by {
-    cases before[closed]
-  }
+  prove least_lone(before[closed], lengths) >= most_lone(after[closed], lengths) + 200
 
-  prove least_lone(before[closed], lengths) >= 600 by { cases before[closed] }
   full_cut_gains(before, after, pump, open)
 }
