@@ -21,18 +21,28 @@ It needs a terminal of at least 80 by 24, and looks best with 256 colors. A stor
 Blue rooms are too cold, and orange and red ones too hot. Each room also shows its valve, and its flow in liters an hour. Each morning brings a report of fuel burned, uncomfortable hours and complaints. Left alone, the building burns 300 liters and has 422.5 uncomfortable hours. It can be done with none.
 
 ## What's proved
-- In each tick, what a resident does follows from their own habits, how they were before and the temperature of their own room. Nobody complains in a comfortable room, opens a window in one that isn't too hot, or keeps it open in a cold one. Anyone who stays uncomfortable complains in the end.
-- The burner's fire and the oil that it burns follow from the temperature at the thermostat alone. It's flat out at 20° or less, and off at 22° or more.
-- Turning one valve down never lessens the flow through another radiator, and a shut radiator gets none.
-- The complaint total is exactly the sum of the room-by-room records, for each day and for the whole storm. Each complaint is recorded once, against its own room, and a room's days add up to its count for the storm.
+- **Residents.** In each tick, what a resident does follows from their own habits, how they were before and the temperature of their own room. Nobody complains in a comfortable room, opens a window in one that isn't too hot, or keeps it open in a cold one. Everyone opens it by 26°, and anyone who stays uncomfortable complains in the end.
+- **The boiler.** Its fire and the oil that it burns follow from the temperature at the thermostat alone. It's flat out at 20° or less, off at 22° or more, and turns down steadily in between.
+- **Valves.** Turning one down never lessens the flow through another radiator, and a shut radiator gets none. Even one notch gives strictly more to every open radiator beyond that valve, or if there's none, to the last open one before it. That holds for every setting of the other valves and the pump.
+- **Heat.** Each tick's new temperatures are the heat model's answer for that same fire, those same flows, the residents' windows and doors, and the weather at that time. In the model, a radiator with no flow gives no heat, and water between 0° and 100° gets from 75% to 100% of the heat in the oil. The rest of the model is only tested.
+- **Complaints.** The total is exactly the sum of the room-by-room records, for each day and for the whole storm. Each complaint is recorded once, against its own room.
+- **Hours and fuel.** Each tick below 18°, above 24° or with the window open is recorded once, against its own room. The pump's oil is charged for the speed that it's running at, and a faster pump costs more.
+- **Reports.** There's one for each 24 hours, which holds just what happened in them and is never rewritten. The days add up to the whole storm, in oil and in each room's hours and complaints.
+- **The clock.** A tick does nothing to the building while the game is paused or a page is open. Otherwise the storm moves on, and each morning pauses the game and brings up the report on the day that has just ended.
+- **Colors.** The color for a temperature is blue below 18°, orange or red above 24°, and from turquoise through green to yellow in between.
+
+The proofs stop at the game's state and at the choice of a color. They share with the code the rounding of a temperature to tenths, the weather, and the amounts of oil for each fire and pump speed.
 
 ## What's only tested
-- Shutting a valve on an open loop gives every other room strictly more water, and the pressures round the loop add up.
-- The building's heat is accounted for, to within rounding.
+- That rounding, the weather and those amounts of oil.
+- The pressures round the loop add up, near rooms get more than far ones when every valve is open, and a faster pump gives every open radiator more.
+- The building's heat is accounted for, to within rounding. The fire heats only the water, a flow carries heat only to its own room, and a window or a door acts only where it is. The water stays between 0° and 95°.
+- When a resident shuts the window, props or closes the door, and just when they complain.
 - Open windows make the far rooms colder, neither the pump nor the thermostat can do the valves' job, and an attentive caretaker can keep everyone comfortable.
-- The counts of uncomfortable hours, the keys and all that's on the screen, including that each report's printed totals are the sums of its printed rows.
+- The keys, the news and all that's on the screen. That includes that each room is drawn with its own color, valve, flow, window and door, that each report prints its own day and the one before, and that its printed totals are the sums of its printed rows.
 
-Overflow, indexes and that each temperature is a finite number are checked as it runs.
+## What's checked as it runs
+Overflow, indexes, that each temperature is a finite number, and that the building isn't ticked past the storm's end. The proofs are about ticks that pass those checks.
 
 ## The code
-src/dorm.stet runs the building a tick at a time, from the rules in pipes, boiler, heat, resident, weather and ledger. src/app.stet holds the state of the interface, and src/view.stet and the other views draw it.
+src/dorm.stet runs the building a tick at a time, from the rules in pipes, boiler, heat, resident, weather and ledger. src/app.stet holds the state of the interface, and src/view.stet and the other views draw it. The valves' proofs are in src/proofs/, and some of their numbers have to follow if the constants in src/pipes.stet change.
