@@ -397,3 +397,10 @@ test "news goes stale after six hours" {
   latest = game.app.news.last() else panic("someone propped a door")
   expect 1200 - latest.at > 60 and game.screen().contains("All quiet")
 }
+
+test "nothing shows beside a report in a window that's 81 columns wide" {
+  var game = Game.new()
+  for _ in 0..2 { game.run_to_morning() }
+  game.session.resize((81, 24))
+  for line in game.screen().lines()[1..23] { expect line.ends_with("│") }
+}
