@@ -404,3 +404,28 @@ test "nothing shows beside a report in a window that's 81 columns wide" {
   game.session.resize((81, 24))
   for line in game.screen().lines()[1..23] { expect line.ends_with("│") }
 }
+
+type SpareCells = Int where 0 <= it <= 60
+
+test "a larger window has the same game in its middle, and nothing around it" (
+  spare_columns: SpareCells,
+  spare_rows: SpareCells,
+) {
+  var game = Game.new()
+  game.run_to_morning()
+  game.press(each("", "\r", "\r?", "n"))
+  usual = game.screen().lines().map(line => copy line)
+  margin = " ".repeat(spare_columns / 2)
+  game.session.resize((80 + spare_columns, 24))
+  for row, line in game.screen().lines() {
+    expect line == if usual[row].is_empty() { "" } else { margin + usual[row] }
+  }
+
+  // A dialog's row depends on how its own height halves, so this asks less of a taller window.
+  game.session.resize((80 + spare_columns, 24 + spare_rows))
+  for row, line in game.screen().lines() {
+    if line.is_empty() { continue }
+    expect 0 <= row - spare_rows / 2 < 24
+    expect line.starts_with(margin) and line.char_count() <= margin.size + 80
+  }
+}
