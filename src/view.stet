@@ -14,7 +14,10 @@ import ./weather
 pub fn show(edit app: App) {
   ui.with_size((columns, rows) => {
     if columns < width or rows < height { return ask_for_room(columns, rows) }
-    ui.column(padding: ((columns - width) / 2, (rows - height) / 2), () => main_screen(app))
+
+    // The margins can't share an odd column, so the width is fixed to keep it out of the game.
+    margins = ((columns - width) / 2, (rows - height) / 2)
+    ui.column(padding: margins, () => ui.column(width: :fixed(width), () => main_screen(app)))
     plan_keys(edit app)
     if app.is_running() and ui.every("tick", app.pace.tick_length) { app.tick() }
     if app.page is some(page) { page_dialog(edit app, page) }

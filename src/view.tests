@@ -402,7 +402,7 @@ test "nothing shows beside a report in a window that's 81 columns wide" {
   var game = Game.new()
   for _ in 0..2 { game.run_to_morning() }
   game.session.resize((81, 24))
-  for line in game.screen().lines()[1..23] { expect line.ends_with("│") }
+  for line in game.screen().lines() { expect line.char_count() <= 80 }
 }
 
 type SpareCells = Int where 0 <= it <= 60
