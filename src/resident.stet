@@ -70,13 +70,20 @@ pub fn Resident.reacting_to(self, reading: Reading, habits: Habits) -> Resident 
   claim if reading < 180 { not result.has_window_open }
   claim if result.has_window_open and not @has_window_open { reading > 240 }
 
-  // An overheated student does open the window.
+  // An overheated student does open the window, and not before their own limit.
   claim if reading >= habits.opens_window_at { result.has_window_open }
+  claim if result.has_window_open and not @has_window_open { reading >= habits.opens_window_at }
 
   // Nobody suffers in silence for ever.
   claim if reading < 180 or reading > 240 {
     result.is_complaining or @annoyance < result.annoyance < habits.patience
   }
+
+  // Nor does anyone complain early or twice over: each complaint takes a whole patience's worth of
+  // uncomfortable ticks, which it uses up.
+  claim result.annoyance <= @annoyance + 1
+  claim if 180 <= reading <= 240 { result.annoyance <= @annoyance }
+  claim if result.is_complaining { @annoyance + 1 >= habits.patience and result.annoyance == 0 }
 
   is_comfortable = comfort(reading) is :comfortable
   annoyance = if is_comfortable { max(@annoyance - 1, 0) } else { @annoyance + 1 }
