@@ -28,7 +28,7 @@ Blue rooms are too cold, and orange and red ones too hot. Each room also shows i
 - **Complaints.** The total is exactly the sum of the room-by-room records, for each day and for the whole storm. Each complaint is recorded once, against its own room.
 - **Hours and fuel.** Each tick below 18°, above 24° or with the window open is recorded once, against its own room. The pump's oil is charged for the speed that it's running at, and a faster pump costs more.
 - **Reports.** There's one for each 24 hours, which holds just what happened in them and is never rewritten. The days add up to the whole storm, in oil and in each room's hours and complaints.
-- **The clock.** A tick does nothing to the building while the game is paused or a page is open. Otherwise the storm moves on, and each morning pauses the game and brings up the report on the day that has just ended.
+- **The clock.** A tick does nothing to the building while the game is paused or a page is open. Otherwise the storm moves on, and each morning pauses the game and brings up the report on the day that has just ended. No tick moves a valve, the pump or the thermostat.
 - **Colors.** The color for a temperature is blue below 18°, orange or red above 24°, and from turquoise through green to yellow in between.
 
 The proofs stop at the game's state and at the choice of a color. They share with the code the rounding of a temperature to tenths, the weather, and the amounts of oil for each fire and pump speed.

@@ -79,6 +79,9 @@ pub fn App.tick(edit self) {
     @is_paused and @page is some(:report(day)) and day + 1 == @dorm.now / 240
   }
 
+  // The controls stay as the caretaker left them, even in the morning.
+  claim @dorm.controls == old @dorm.controls
+
   if not @is_running() { return }
   before = @dorm
   @dorm.tick()

@@ -296,6 +296,14 @@ test "the lines under the plan give today's figures, for the selected room and t
   expect screen.contains("-14.0° out") and screen.contains("wind 17m/s")
 }
 
+test "the selected room's hot hours aren't its window's" {
+  var game = after(" ")
+  for _ in 0..239 { game.app.tick() }
+  record = game.app.dorm.today.rooms[0]
+  expect 0 < record.hot_ticks < record.window_ticks
+  expect game.screen().contains("today 0.0 h cold, {hours_text(record.hot_ticks)} h hot, ")
+}
+
 test "the arrows go through the reports that there are" {
   var game = Game.new()
   for _ in 0..2 { game.run_to_morning() }
@@ -374,6 +382,28 @@ test "Escape declines to start again" {
   game.wait(3s)
   game.press("n\x1b")
   expect game.app.page is none and game.app.dorm.now == 10
+}
+
+test "looking at a page and putting it away changes nothing in the game" {
+  var game = after("3]t")
+  game.run_to_morning()
+  game.press("\r" + each("", " "))
+  before = game.app
+  game.press(each("?", "r", "n", "rn"))
+  expect game.app.page is not none
+
+  // The plan's keys are all out of reach behind it.
+  game.press("0+-[]t f{down}{right}")
+  game.press(each("\r", "\x1b"))
+  expect game.app == before
+}
+
+test "the storm can be started again from its summary" {
+  var game = finished_game("")
+  game.press("\r")
+  expect game.app.page == :summary
+  game.press("no")
+  expect game.app.dorm == Dorm.new() and game.app.page is none
 }
 
 test "any keys, at any time in the storm, leave a screen that fits" (choices: List<u8>) {
