@@ -39,6 +39,7 @@ The proofs stop at the game's state and at the choice of a color. They share wit
 - The building's heat is accounted for, to within rounding. The fire heats only the water, a flow carries heat only to its own room, and a window or a door acts only where it is. The water stays between 0° and 95°.
 - When a resident shuts the window, props or closes the door, and how a comfortable spell puts a complaint off.
 - Open windows make the far rooms colder, neither the pump nor the thermostat can do the valves' job, and an attentive caretaker can keep everyone comfortable.
+- That cold rooms are still blue and hot ones red on a terminal with only 16 colors.
 - The keys, the news and all that's on the screen. That includes that each room is drawn with its own color, valve, flow, window and door, that each report prints its own day and the one before, and that its printed totals are the sums of its printed rows.
 
 ## What's checked as it runs

@@ -40,3 +40,14 @@ test "the writing stands out from every color" {
     expect max(ink / paper, paper / ink) >= 4.5
   }
 }
+
+// The claims judge the color that's asked for. A terminal with fewer shows the nearest that it has,
+// and some oranges are nearest to the yellow of a comfortable room.
+test "with only 16 colors, cold rooms are still blue and hot ones red, and no others are" {
+  for reading in -250..950 {
+    style = Style { background: temperature_style(reading).background }
+    sent = tui.format_runs([tui.Run { text: " ", style }], :ansi16)
+    expect (sent.contains(";44m") or sent.contains(";104m")) == (reading < 180)
+    expect (sent.contains(";41m") or sent.contains(";101m")) == (reading > 240)
+  }
+}
