@@ -4,7 +4,7 @@
 - "The boiler reacts only to its thermostat" is taken strictly, so it has no cut-out for hot water. If the water nears boiling, a relief valve throws the extra heat away, and the oil is still burned.
 - The spec lists valves, pump speed and the thermostat's location as the controls, so the thermostat's setting is fixed.
 - "Uncomfortable hours" are counted for each room and added up, so one hour with three cold rooms is three hours.
-- "Closing one valve redistributes flow among the others" isn't taken to mean that each of them gains. Flows are whole milliliters an hour, so the gain of a nearly shut radiator near the boiler can round to nothing.
+- "Closing one valve redistributes flow among the others" isn't taken to mean that each of them gains. The pressure is rounded at each length of pipe, so a radiator between the boiler and that valve can gain nothing, even if it's wide open. What it misses is a few hundredths of a liter an hour, and the screen shows whole liters.
 
 ## Rules that must always hold
 1. A resident reacts only to the temperature of their own room. Nobody complains in a comfortable room, or leaves a window open in a cold one.

@@ -35,7 +35,7 @@ The proofs stop at the game's state and at the choice of a color. They share wit
 
 ## What's only tested
 - That rounding, the weather and those amounts of oil.
-- The pressures round the loop add up, near rooms get more than far ones when every valve is open, and a faster pump gives every open radiator more.
+- Turning a valve down gives its own radiator less. The pressures round the loop add up, near rooms get more than far ones when every valve is open, and a faster pump gives every open radiator more.
 - The building's heat is accounted for, to within rounding. The fire heats only the water, a flow carries heat only to its own room, and a window or a door acts only where it is. The water stays between 0° and 95°.
 - When a resident shuts the window, props or closes the door, and how a comfortable spell puts a complaint off.
 - Open windows make the far rooms colder, neither the pump nor the thermostat can do the valves' job, and an attentive caretaker can keep everyone comfortable.

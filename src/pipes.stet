@@ -89,7 +89,7 @@ pub proof fn closing_a_valve_feeds_the_others(
 
 // And the water really goes somewhere. Even one notch gives more to every open radiator beyond the
 // valve, or if there's none, to the last open one before it. One that's nearer the boiler may gain
-// less than a milliliter an hour, which rounds away.
+// nothing, however wide open it is, since the loads and the drives are rounded at each pipe.
 pub proof fn closing_a_valve_feeds_the_far_rooms(
   before: Valves,
   after: Valves,

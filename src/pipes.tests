@@ -88,6 +88,13 @@ test "a nearly shut radiator by the boiler can gain too little to count, while t
   expect flow(after, 1, 0) == flow(before, 1, 0) and flow(after, 1, 11) > flow(before, 1, 11)
 }
 
+test "even a wide open radiator can gain nothing, when the valve that's turned is far beyond it" {
+  // With no rounding, it would gain 20 milliliters an hour.
+  before: Valves = [5, 9, 9, 9, 9, 9, 9, 8, 2, 9, 9, 9]
+  after = with_valve(before, 8, 1)
+  expect flow(after, 5, 1) == flow(before, 5, 1) and flow(after, 5, 9) > flow(before, 5, 9)
+}
+
 test "a faster pump gives every open radiator more" (valves: Valves, room: Room) {
   if valves[room] == 0 { return }
   for pump in 2..=top_speed {
