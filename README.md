@@ -21,7 +21,7 @@ It needs a terminal of at least 80 by 24, and looks best with 256 colors. A stor
 Blue rooms are too cold, and orange and red ones too hot. Each room also shows its valve, and its flow in liters an hour. Each morning brings a report of fuel burned, uncomfortable hours and complaints. Left alone, the building burns 300 liters and has 422.5 uncomfortable hours. It can be done with none.
 
 ## What's proved
-- **Residents.** In each tick, what a resident does follows from their own habits, how they were before and the temperature of their own room. Nobody complains in a comfortable room, or keeps a window open in a cold one. Each opens the window just when the room reaches their own limit, which is from 24.5° to 26°. Nobody complains twice without two hours of discomfort in between, or bears six in a row in silence.
+- **Residents.** In each tick, what a resident does follows from their own habits, how they were before and the temperature of their own room as the tick begins. Nobody complains in a comfortable room, or keeps a window open in a cold one. Each opens the window just when the room reaches their own limit, which is from 24.5° to 26°. Nobody complains twice without two hours of discomfort in between, or bears six in a row in silence.
 - **The boiler.** Its fire and the oil that it burns follow from the temperature at the thermostat alone. It's flat out at 20° or less, off at 22° or more, and turns down steadily in between.
 - **Valves.** Turning one down never lessens the flow through another radiator, and a shut radiator gets none. Even one notch gives strictly more to every open radiator beyond that valve, or if there's none, to the last open one before it. That holds for every setting of the other valves and the pump.
 - **Heat.** Each tick's new temperatures are the heat model's answer for that same fire, those same flows, the residents' windows and doors, and the weather at that time. In the model, a radiator with no flow gives no heat, and water between 0° and 100° gets from 75% to 100% of the heat in the oil. The rest of the model is only tested.
@@ -38,7 +38,7 @@ The proofs stop at the game's state and at the choice of a color. They share wit
 - Turning a valve down gives its own radiator less. The pressures round the loop add up, near rooms get more than far ones when every valve is open, and a faster pump gives every open radiator more.
 - The building's heat is accounted for, to within rounding. The fire heats only the water, a flow carries heat only to its own room, and a window or a door acts only where it is. The water stays between 0° and 95°.
 - When a resident shuts the window, props or closes the door, and how a comfortable spell puts a complaint off.
-- Open windows make the far rooms colder, neither the pump nor the thermostat can do the valves' job, and an attentive caretaker can keep everyone comfortable.
+- With the controls as they start, open windows make the far rooms colder. No fixed choice of pump speed and thermostat can do the valves' job, and an attentive caretaker can keep everyone comfortable.
 - That cold rooms are still blue and hot ones red on a terminal with only 16 colors.
 - The keys, the news and all that's on the screen. That includes that each room is drawn with its own color, valve, flow, window and door, that each report prints its own day and the one before, and that its printed totals are the sums of its printed rows.
 

@@ -26,20 +26,42 @@ test "left alone, the near rooms overheat and open their windows, while the far 
   }
 }
 
-test "open windows make the far rooms colder still" {
-  var nailed_shut = Dorm.new()
-  while nailed_shut.now < height_of_storm {
-    var conditions = nailed_shut.conditions()
+fn nailed_shut_at(now: Tick, controls: Controls) -> Dorm {
+  var dorm = Dorm.new(controls)
+  while dorm.now < now {
+    var conditions = dorm.conditions()
     for edit room in conditions.rooms { room.is_window_open = false }
-    next = nailed_shut.temperatures.after_tick(conditions)
-    nailed_shut.tick()
-    nailed_shut.temperatures = next
+    next = dorm.temperatures.after_tick(conditions)
+    dorm.tick()
+    dorm.temperatures = next
   }
 
+  dorm
+}
+
+test "open windows make the far rooms colder still" {
+  nailed_shut = nailed_shut_at(height_of_storm, Controls {})
   as_it_is = dorm_at(height_of_storm, Controls {})
   for room in 8..room_count {
     expect as_it_is.reading(:room(room)) < nailed_shut.reading(:room(room)) - 10
   }
+}
+
+test "open windows can warm the far rooms, by cooling a thermostat that has fire to spare" {
+  controls = Controls { thermostat: :hall }
+  (nailed_shut, as_it_is) = (nailed_shut_at(300, controls), dorm_at(300, controls))
+  for room in 8..room_count {
+    expect as_it_is.reading(:room(room)) > nailed_shut.reading(:room(room)) + 10
+  }
+}
+
+test "a room that turns cold within a tick has its window shut in the next" {
+  var dorm = dorm_at(473, Controls {})
+  dorm.controls.valves[2] = 0
+  for _ in 0..2 { dorm.tick() }
+  expect dorm.reading(:room(2)) < 180 and dorm.residents[2].has_window_open
+  dorm.tick()
+  expect not dorm.residents[2].has_window_open
 }
 
 test "balanced valves end nearly all of the discomfort, on less fuel" {
@@ -67,7 +89,7 @@ test "a caretaker who also follows the wind, on a round every four hours, keeps 
 
 test "neither the pump nor the thermostat can do the valves' job" {
   set_time_limit(120s)
-  thermostat: Place = each(:hall, :room(0), :room(5), :room(7), :room(11))
+  thermostat: Place = if Room.of(each(0..=room_count)) is some(room) { :room(room) } else { :hall }
   records = left_alone(Controls { pump: each(1..=pipes.top_speed), thermostat })
   expect records.total().uncomfortable_ticks() > 1500
 }
