@@ -24,7 +24,7 @@ Blue rooms are too cold, and orange and red ones too hot. Each room also shows i
 - **Residents.** In each tick, what a resident does follows from their own habits, how they were before and the temperature of their own room as the tick begins. Nobody complains in a comfortable room, or keeps a window open in a cold one. Each opens the window just when the room reaches their own limit, which is from 24.5° to 26°. Nobody complains twice without two hours of discomfort in between, or bears six in a row in silence.
 - **The boiler.** Its fire and the oil that it burns follow from the temperature at the thermostat alone. It's flat out at 20° or less, off at 22° or more, and turns down steadily in between.
 - **Valves.** Turning one down never lessens the flow through another radiator, and a shut radiator gets none. Even one notch gives strictly more to every open radiator beyond that valve, or if there's none, to the last open one before it. That holds for every setting of the other valves and the pump.
-- **Heat.** Each tick's new temperatures are the heat model's answer for that same fire, those same flows, the residents' windows and doors, and the weather at that time. In the model, a radiator with no flow gives no heat, and water between 0° and 100° gets from 75% to 100% of the heat in the oil. The rest of the model is only tested.
+- **Heat.** Each tick's new temperatures are the heat model's answer for that same fire, those same flows, the residents' windows and doors, and the weather at that time. Of the model itself, just two formulas are proved: the radiator's gives no heat with no flow, and the burner's gives water between 0° and 100° from 75% to 100% of the heat in the oil. That the model applies them faithfully is only tested, as is the rest of it.
 - **Complaints.** The total is exactly the sum of the room-by-room records, for each day and for the whole storm. Each complaint is recorded once, against its own room.
 - **Hours and fuel.** Each tick below 18°, above 24° or with the window open is recorded once, against its own room. The pump's oil is charged for the speed that it's running at, and a faster pump costs more.
 - **Reports.** There's one for each 24 hours, which holds just what happened in them and is never rewritten. The days add up to the whole storm, in oil and in each room's hours and complaints.
