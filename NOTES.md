@@ -1,11 +1,7 @@
 # Notes
 
 ## Open questions about the spec
-- "The boiler reacts only to its thermostat" is taken strictly, so it has no cut-out for hot water. If the water nears boiling, a relief valve throws the extra heat away, and the oil is still burned.
-- The spec lists valves, pump speed and the thermostat's location as the controls, so the thermostat's setting is fixed.
-- "Uncomfortable hours" are counted for each room and added up, so one hour with three cold rooms is three hours.
-- "Closing one valve redistributes flow among the others" isn't taken to mean that each of them gains. The pressure is rounded at each length of pipe, so a radiator between the boiler and that valve can gain nothing, even if it's wide open. What it misses is a few hundredths of a liter an hour, and the screen shows whole liters.
-- Open windows "make the far rooms colder still" is taken to describe the building as the caretaker finds it. With the thermostat in the hall, they cool that too, so the boiler fires harder and the far rooms can be over a degree warmer.
+None.
 
 ## Rules that must always hold
 1. A resident reacts only to the temperature of their own room. Nobody complains in a comfortable room, or leaves a window open in a cold one.
@@ -20,7 +16,6 @@
 - The game starts with every valve open, the pump at 2 and the thermostat in room 112.
 - Time passes in steps of six minutes, and a day runs from 07:00 to 07:00.
 - 18.0° and 24.0° are both comfortable. People and the thermostat go by the tenths that the screen shows. Nobody lives in the hall, so it has no uncomfortable hours.
-- Residents react to a temperature in the step after the screen shows it. So a room that cools fast can show as cold with its window open, for one step.
 - Each resident opens the window at a temperature of their own, from 24.5° to 26°, and shuts it at 20°.
 - A resident props the door at 23.5° or more, or below 16°, and closes it between 19° and 22°.
 - A resident complains after two to six hours of discomfort, depending on who they are, and then starts counting again. Comfortable time winds the count back.
@@ -28,3 +23,10 @@
 - The fuel in a report includes what the pump's generator burns.
 - The clock stops behind any report or dialog, and while the window is too small. It stays paused after each morning's report.
 - Nothing is saved, and `q` quits without asking.
+
+### Settled by the owner
+- Open windows make the far rooms colder in the building as the caretaker finds it. When they cool the thermostat too, as in the hall, the boiler fires harder and the far rooms may be warmer.
+- When a valve is turned down, the gain of a radiator between it and the boiler may round to nothing, even if that one is wide open. What it misses is a few hundredths of a liter an hour.
+- Residents react to a temperature in the step after the screen shows it. So a room that cools fast can show as cold with its window open, for one step.
+- The boiler has no cut-out for hot water. If the water nears boiling, a relief valve throws the extra heat away, and the oil is still burned.
+- The thermostat's setting is fixed. Uncomfortable hours are counted for each room and added up, so one hour with three cold rooms is three hours.
