@@ -459,3 +459,28 @@ test "a larger window has the same game in its middle, and nothing around it" (
     expect line.starts_with(margin) and line.char_count() <= margin.size + 80
   }
 }
+
+// A game at its summary, after a storm in which nobody touched these controls.
+fn summary_after(controls: Controls) -> Game {
+  var game = Game.new()
+  game.app.restart(controls)
+  for _ in 0..5 { game.run_to_morning() }
+  game.press("\r")
+  game
+}
+
+// What the summary says between its figures and its keys.
+fn Game.closing_lines(edit self) -> List<Text> {
+  screen = @screen()
+  lines = screen.lines().map(line => copy line.replace("│", "").trim())
+  figures = lines.find_where(line => line.starts_with("Left alone: ")) else panic("no summary")
+  keys = lines.find_where(line => line.starts_with("enter go on")) else panic("no keys")
+  lines[figures + 1..keys].filter(line => not line.is_empty())
+}
+
+test "a caretaker who overdid the near valves is told to open one" {
+  var game = summary_after(Controls { valves: [1, 1, 1, 1, 1, 1, 9, 9, 9, 9, 9, 9] })
+  expect has_line(game.screen(), "Fuel burned 212.7 L   Uncomfortable hours 741.9   Complaints 234")
+  expect game.closing_lines()
+    == ["A hard week.", "Worst was 106, too cold for 117.6 hours. Try opening its valve."]
+}
