@@ -2,6 +2,7 @@
 import extra/tui { Frame }
 import ./dorm { Dorm }
 import ./palette
+import ./pipes
 
 const up = "\x1b[A"
 const down = "\x1b[B"
@@ -483,4 +484,44 @@ test "a caretaker who overdid the near valves is told to open one" {
   expect has_line(game.screen(), "Fuel burned 212.7 L   Uncomfortable hours 741.9   Complaints 234")
   expect game.closing_lines()
     == ["A hard week.", "Worst was 106, too cold for 117.6 hours. Try opening its valve."]
+}
+
+// Selects a room on the floor plan, and types its valve's notch.
+fn Game.set_valve(edit self, room: plan.Room, valve: pipes.Valve) {
+  @press(up.repeat(2) + left.repeat(5) + right.repeat(room / 2) + down.repeat(room % 2 * 2))
+  @press("{valve}")
+}
+
+test "after any storm, the advice agrees with the table, and can be followed with the valves as they are" (
+  controls: Controls,
+  valves_now: pipes.Valves,
+) {
+  set_time_limit(120s)
+  var game = summary_after(controls)
+  game.press("\r")
+  for room, valve in valves_now { game.set_valve(room, valve) }
+  game.press("r{right}")
+  screen = game.screen()
+  expect not screen.contains("…")
+
+  rows = List.filled_by(12, room => row_numbers(screen, "{101 + room}"))
+  hours = rows.map(row => row[0] + row[1])
+  lines = game.closing_lines()
+  expect lines.size == if hours.sum() == 0 { 1 } else { 2 }
+  [verdict, advice] = lines else return
+  expect not verdict.contains("valve")
+
+  room = (advice.trim_prefix("Worst was ")[..3].to_int() else panic("it names no room")) - 101
+  expect hours.all(other => other <= hours[room]) and not hours[..room].has(hours[room])
+
+  (cold, hot) = (rows[room][0], rows[room][1])
+  is_cold = advice.contains(", too cold for {hours_text(cold)} hours. ")
+  is_hot = advice.contains(", too hot for {hours_text(hot)} hours. ")
+  expect is_cold == (cold >= hot) and is_hot == (cold < hot)
+
+  valve = valves_now[room]
+  expect advice.ends_with(". Try opening its valve.") == (is_cold and valve < 9)
+  expect advice.ends_with(". Try turning down the warmer rooms.") == (is_cold and valve == 9)
+  expect advice.ends_with(". Try turning its valve down.") == (is_hot and valve > 0)
+  expect advice.ends_with(". Its valve is now shut.") == (is_hot and valve == 0)
 }
