@@ -1,7 +1,7 @@
 # Notes
 
 ## Open questions about the spec
-None.
+- Should "Try turning down the warmer rooms" be withheld when those rooms' valves are already shut? The advice looks at one room's valve, so it says that to a caretaker who shuts every valve for the storm, and then opens the worst room's to 9. "Never to turn down one that's shut" is taken to be about the valve of the room that it names.
 
 ## Rules that must always hold
 1. A resident reacts only to the temperature of their own room. Nobody complains in a comfortable room, or leaves a window open in a cold one.
@@ -10,6 +10,8 @@ None.
 4. The complaint total is exactly the sum of the room-by-room records, for each day and for the whole storm.
 5. Heat doesn't come from nowhere: what the building gains is what the boiler and the residents put in, less what goes outdoors.
 6. Left alone, the near rooms overheat, and their open windows make the far rooms colder still. A caretaker who balances the loop can keep everyone comfortable, on less fuel.
+7. The closing advice never says to open its room's valve if that's wide open, or to turn it down if it's shut or the room was too cold. The room and hours that it names agree with the table above it.
+8. Every page fits 80 by 24.
 
 ## Other rules that a player would notice
 - The storm is the same every time, so attempts can be compared. The wind goes from north to east to south, and the rooms that face it lose more heat. The two end rooms have an extra outside wall.
@@ -21,6 +23,8 @@ None.
 - A resident complains after two to six hours of discomfort, depending on who they are, and then starts counting again. Comfortable time winds the count back.
 - The burner turns down steadily between 20° and 22° at the thermostat. Hotter water wastes more of its oil, and at 95° the relief valve opens.
 - The fuel in a report includes what the pump's generator burns.
+- The summary's worst room has the most hours cold and hot together, and a tie goes to the lower number. It was "too cold" if its cold hours are at least its hot hours, and the line gives the hours of that one kind.
+- That line ends by the room's valve as it stands now, even if it was turned after the storm. A cold room gets "Try opening its valve.", or at 9 "Try turning down the warmer rooms." A hot one gets "Try turning its valve down.", or at 0 "Its valve is now shut."
 - The clock stops behind any report or dialog, and while the window is too small. It stays paused after each morning's report.
 - Nothing is saved, and `q` quits without asking.
 

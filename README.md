@@ -20,6 +20,8 @@ It needs a terminal of at least 80 by 24, and looks best with 256 colors. A stor
 
 Blue rooms are too cold, and orange and red ones too hot. Each room also shows its valve, and its flow in liters an hour. Each morning brings a report of fuel burned, uncomfortable hours and complaints. Left alone, the building burns 300 liters and has 422.5 uncomfortable hours. It can be done with none.
 
+If anyone was uncomfortable, the summary at the end names the worst room and suggests what to try. That's a rule of thumb about one room, and doesn't weigh the pump or the thermostat.
+
 ## What's proved
 - **Residents.** In each tick, what a resident does follows from their own habits, how they were before and the temperature of their own room as the tick begins. Nobody complains in a comfortable room, or keeps a window open in a cold one. Each opens the window just when the room reaches their own limit, which is from 24.5° to 26°. Nobody complains twice without two hours of discomfort in between, or bears six in a row in silence.
 - **The boiler.** Its fire and the oil that it burns follow from the temperature at the thermostat alone. It's flat out at 20° or less, off at 22° or more, and turns down steadily in between.
@@ -28,10 +30,11 @@ Blue rooms are too cold, and orange and red ones too hot. Each room also shows i
 - **Complaints.** The total is exactly the sum of the room-by-room records, for each day and for the whole storm. Each complaint is recorded once, against its own room.
 - **Hours and fuel.** Each tick below 18°, above 24° or with the window open is recorded once, against its own room. The pump's oil is charged for the speed that it's running at, and a faster pump costs more.
 - **Reports.** There's one for each 24 hours, which holds just what happened in them and is never rewritten. The days add up to the whole storm, in oil and in each room's hours and complaints.
+- **Advice.** From a storm's records, the room that's chosen has the most uncomfortable hours, with the lower number in a tie, and there's none if nobody was uncomfortable. The hours are that room's own, of its greater trouble. The remedy never opens that room's valve if it's wide open, and never turns it down if it's shut or the room was too cold. Putting that into words on the summary is only tested.
 - **The clock.** A tick does nothing to the building while the game is paused or a page is open. Otherwise the storm moves on, and each morning pauses the game and brings up the report on the day that has just ended. No tick moves a valve, the pump or the thermostat.
 - **Colors.** The color for a temperature is blue below 18°, orange or red above 24°, and from turquoise through green to yellow in between.
 
-The proofs stop at the game's state and at the choice of a color. They share with the code the rounding of a temperature to tenths, the weather, and the amounts of oil for each fire and pump speed.
+The proofs stop at the game's state and at the choice of a color or a remedy. They share with the code the rounding of a temperature to tenths, the weather, and the amounts of oil for each fire and pump speed.
 
 ## What's only tested
 - That rounding, the weather and those amounts of oil.
@@ -46,4 +49,4 @@ The proofs stop at the game's state and at the choice of a color. They share wit
 Overflow, indexes, that each temperature is a finite number, and that the building isn't ticked past the storm's end. The proofs are about ticks that pass those checks.
 
 ## The code
-src/dorm.stet runs the building a tick at a time, from the rules in pipes, boiler, heat, resident, weather and ledger. src/app.stet holds the state of the interface, and src/view.stet and the other views draw it. The valves' proofs are in src/proofs/, and some of their numbers have to follow if the constants in src/pipes.stet change.
+src/dorm.stet runs the building a tick at a time, from the rules in pipes, boiler, heat, resident, weather and ledger. src/advice.stet chooses the closing advice. src/app.stet holds the state of the interface, and src/view.stet and the other views draw it. The valves' proofs are in src/proofs/, and some of their numbers have to follow if the constants in src/pipes.stet change.

@@ -1,6 +1,7 @@
 // The morning report, and the summary of the whole storm.
 import extra/term_ui as ui
 import extra/tui { Style }
+import ./advice
 import ./clock { hours_text, ticks_per_day }
 import ./dorm { Controls, Dorm }
 import ./ledger { Ledger, Record, liters_text }
@@ -9,6 +10,7 @@ import ./resident
 import ./weather
 
 const bold = Style { bold: true }
+const green = Style { color: :green }
 
 // What the storm costs if the caretaker does nothing.
 const untouched = dorm.left_alone(Controls {})
@@ -32,12 +34,16 @@ pub fn morning(building: Dorm, day: Size) {
   }
 }
 
-pub fn summary(whole_storm: Ledger) {
+pub fn summary(building: Dorm) {
+  whole_storm = building.whole_storm
   room_table(whole_storm)
   ui.label("")
   ui.label(headline(whole_storm), style: bold)
   ui.label("Left alone: {figures(untouched)}")
-  ui.text(verdict(whole_storm.total().uncomfortable_ticks()), style: Style { color: :green })
+  ui.text(verdict(whole_storm.total().uncomfortable_ticks()), style: green)
+  if advice.after_storm(whole_storm, building.controls.valves) is some(next_step) {
+    ui.text(next_step.sentence(), style: green)
+  }
 }
 
 fn headline(records: Ledger) -> Text {
@@ -64,7 +70,7 @@ fn verdict(uncomfortable_ticks: Int) -> Str {
     return "Much better. Is the thermostat somewhere that speaks for everyone?"
   }
 
-  "A hard week. Try turning the near valves well down, to feed the far rooms."
+  "A hard week."
 }
 
 fn room_table(records: Ledger) {

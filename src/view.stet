@@ -123,7 +123,7 @@ fn page_dialog(edit app: App, page: Page) {
         report_keys(edit app)
       }
       :summary => {
-        report_view.summary(app.dorm.whole_storm)
+        report_view.summary(app.dorm)
         report_keys(edit app)
       }
       :restart => restart_choices(edit app)

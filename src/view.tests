@@ -492,6 +492,75 @@ fn Game.set_valve(edit self, room: plan.Room, valve: pipes.Valve) {
   @press("{valve}")
 }
 
+test "a cold room whose valve is wide open needs the others turned down" {
+  var game = summary_after(Controls {})
+  expect game.closing_lines() == [
+    "A hard week.",
+    "Worst was 111, too cold for 62.8 hours. Try turning down the warmer rooms.",
+  ]
+}
+
+test "the advice follows a valve that's turned after the storm" {
+  var game = summary_after(Controls { valves: [2, 2, 2, 2, 9, 9, 9, 9, 9, 9, 9, 9] })
+  expect game.screen().contains("Uncomfortable hours 380.7 ")
+  expect game.closing_lines()
+    == ["A hard week.", "Worst was 106, too hot for 93.3 hours. Try turning its valve down."]
+  game.press("\r")
+  game.set_valve(5, 0)
+  game.press("r{right}")
+  expect game.closing_lines()
+    == ["A hard week.", "Worst was 106, too hot for 93.3 hours. Its valve is now shut."]
+}
+
+test "of two rooms that tie, the lower number is the worst, and the longest advice fits" {
+  var game = summary_after(Controls { valves: [0; 12] })
+  for room in ["111", "112"] { expect row_numbers(game.screen(), room)[..2] == [1195, 0] }
+  expect game.closing_lines()
+    == ["A hard week.", "Worst was 111, too cold for 119.5 hours. Try opening its valve."]
+  game.press("\r")
+  game.set_valve(10, 9)
+  game.press("r{right}")
+  expect game.closing_lines() == [
+    "A hard week.",
+    "Worst was 111, too cold for 119.5 hours. Try turning down the warmer rooms.",
+  ]
+}
+
+const balanced = Controls {
+  valves: [3, 3, 4, 3, 4, 4, 5, 4, 5, 5, 7, 6],
+  pump: 3,
+  thermostat: :hall,
+}
+
+test "a good verdict is followed by advice too" {
+  var game = summary_after(balanced)
+  expect game.screen().contains("Uncomfortable hours 9.6 ")
+  expect game.closing_lines() == [
+    "Well balanced. For the last few hours, follow the wind as it turns.",
+    "Worst was 103, too hot for 5.8 hours. Try turning its valve down.",
+  ]
+}
+
+test "a storm with no uncomfortable time has no worst room" {
+  var game = Game.new()
+  game.app.restart(balanced)
+
+  // The caretaker goes round every four hours.
+  while not game.app.dorm.is_over() {
+    if game.app.is_paused { game.press(" ") }
+    for _ in 0..40 { game.app.tick() }
+    if game.app.page is not none { game.press("\r") }
+    for room in 0..12 {
+      (reading, valve) = (game.app.dorm.reading(:room(room)), game.app.dorm.controls.valves[room])
+      if reading > 230 and valve > 1 { game.set_valve(room, valve - 1) }
+      if reading < 205 and valve < 9 { game.set_valve(room, valve + 1) }
+    }
+  }
+
+  expect game.closing_lines()
+    == ["Nobody noticed that there was a storm. Can you do it on less oil?"]
+}
+
 test "after any storm, the advice agrees with the table, and can be followed with the valves as they are" (
   controls: Controls,
   valves_now: pipes.Valves,

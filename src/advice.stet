@@ -1,0 +1,78 @@
+// What to try next, after a storm. It's a rule of thumb about the one room that fared worst.
+import ./clock { hours_text }
+import ./ledger { Ledger }
+import ./pipes { Valve, Valves }
+import ./plan { Room, room_count }
+
+pub table Trouble | words: Str {
+  too_cold        | "too cold"
+  too_hot         | "too hot"
+}
+
+pub table Remedy   | words: Str {
+  open_valve       | "Try opening its valve."
+  turn_down_others | "Try turning down the warmer rooms."
+  turn_down_valve  | "Try turning its valve down."
+  already_shut     | "Its valve is now shut."
+}
+
+// The ticks are those of this one trouble.
+pub data Advice { room: Room, trouble: Trouble, ticks: Int, remedy: Remedy }
+
+pub fn Advice.sentence(self) -> Text {
+  "Worst was {plan.number(@room)}, {@trouble.words} for {hours_text(@ticks)} hours. {@remedy.words}"
+}
+
+spec fn discomfort(records: Ledger, room: Room) -> Int {
+  records.rooms[room].cold_ticks + records.rooms[room].hot_ticks
+}
+
+// The valves are as they stand now, which may not be as they were in the storm.
+pub fn after_storm(records: Ledger, valves: Valves) -> Advice? {
+  // There's advice just when some room was uncomfortable.
+  claim (result is none) == every room in 0..room_count { discomfort(records, room) <= 0 }
+
+  // No room fared worse than the one that it names, and none with a lower number fared as badly.
+  claim if result is some(advice) {
+    every room in 0..room_count {
+      discomfort(records, room) <= discomfort(records, advice.room)
+        and if room < advice.room { discomfort(records, room) < discomfort(records, advice.room) }
+    }
+  }
+
+  // It gives that room's greater trouble, with the hours that the records have for it.
+  claim if result is some(advice) {
+    record = records.rooms[advice.room]
+    match advice.trouble {
+      :too_cold => advice.ticks == record.cold_ticks >= record.hot_ticks
+      :too_hot => advice.ticks == record.hot_ticks > record.cold_ticks
+    }
+  }
+
+  // It never asks for a valve to go past its stop, or the wrong way, and it looks beyond that valve
+  // only when there's no turn left in it.
+  claim if result is some(advice) {
+    valve = valves[advice.room]
+    match advice.remedy {
+      :open_valve => advice.trouble is :too_cold and valve < 9
+      :turn_down_others => advice.trouble is :too_cold and valve == 9
+      :turn_down_valve => advice.trouble is :too_hot and valve > 0
+      :already_shut => advice.trouble is :too_hot and valve == 0
+    }
+  }
+
+  room = try records.rooms.find_max_by(record => record.uncomfortable_ticks())
+  worst = records.rooms[room]
+  if worst.uncomfortable_ticks() <= 0 { return none }
+
+  trouble: Trouble = if worst.cold_ticks >= worst.hot_ticks { :too_cold } else { :too_hot }
+  ticks = max(worst.cold_ticks, worst.hot_ticks)
+  Advice { room, trouble, ticks, remedy: remedy_for(trouble, valves[room]) }
+}
+
+fn remedy_for(trouble: Trouble, valve: Valve) -> Remedy {
+  match trouble {
+    :too_cold => if valve < pipes.fully_open { :open_valve } else { :turn_down_others }
+    :too_hot => if valve > 0 { :turn_down_valve } else { :already_shut }
+  }
+}

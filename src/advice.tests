@@ -1,0 +1,31 @@
+import ./resident { Resident }
+
+// Records in which each of these rooms was cold for so many ticks, and hot for so many.
+fn records_of(troubles: [(Room, Int, Int)]) -> Ledger {
+  var records = Ledger.new()
+  for (room, cold, hot) in troubles {
+    for _ in 0..cold { records.note_room(room, :too_cold, Resident {}) }
+    for _ in 0..hot { records.note_room(room, :too_hot, Resident {}) }
+  }
+
+  records
+}
+
+fn line_for(troubles: [(Room, Int, Int)], valve: Valve) -> Text? {
+  after_storm(records_of(troubles), [valve; room_count])?.sentence()
+}
+
+test "cold and hot hours count together, but only the greater kind is given" {
+  expect line_for([(0, 50, 0), (7, 20, 31)], 1)
+    == "Worst was 108, too hot for 3.1 hours. Try turning its valve down."
+}
+
+test "a room that was as long cold as hot was too cold" {
+  expect line_for([(2, 15, 15)], 8)
+    == "Worst was 103, too cold for 1.5 hours. Try opening its valve."
+}
+
+test "one uncomfortable tick is enough for advice" {
+  expect line_for([], 5) is none
+  expect line_for([(11, 0, 1)], 0) == "Worst was 112, too hot for 0.1 hours. Its valve is now shut."
+}
