@@ -29,6 +29,11 @@ fn Plan.find(self, text: Str) -> (Int, Int) {
   panic("the plan doesn't show {text}")
 }
 
+fn Plan.style_of(self, text: Str) -> Style {
+  (column, row) = @find(text)
+  @rows[row][column].style
+}
+
 fn Plan.find_room(self, room: Room) -> (Int, Int) {
   @find("{101 + room} {resident.habits(room).name}")
 }
@@ -173,6 +178,27 @@ test "the legend has the cold colors under the word cold, and the hot ones under
   (cold, row) = shown.find("cold   hot")
   expect shown.rows[row + 1][cold].style == temperature_style(0)
   expect shown.rows[row + 1][cold + 9].style == temperature_style(400)
+}
+
+// Whether this is a numbered color with more green in it than red or blue.
+fn is_green(color: tui.Color) -> Bool {
+  :numbered(number) = color else return false
+  mix = Int(number) - 16
+  0 <= mix < 216 and mix / 6 % 6 > max(mix / 36, mix % 6)
+}
+
+test "as the game starts, 112 at 19.7° and 111 at 20.0° are two different greens" {
+  shown = Plan.of(App.new())
+  (cooler, warmer) = (shown.style_of("19.7°").background, shown.style_of("20.0°").background)
+  expect is_green(cooler) and is_green(warmer) and cooler != warmer
+}
+
+test "the legend has the comfortable range written on just the comfortable colors" {
+  shown = Plan.of(App.new())
+  (first, row) = shown.find("18-24°")
+  last = first + 5
+  expect [first - 1, first, last, last + 1].map(column => shown.rows[row][column].style)
+    == [179, 180, 240, 241].map(reading => temperature_style(reading))
 }
 
 test "the flames follow the fire, and the pipes show arrows unless every valve is shut" {
