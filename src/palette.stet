@@ -8,7 +8,10 @@ pub fn temperature_style(reading: Reading) -> Style {
   // These use the briefing's own numbers, and judge a color by what it's mixed from.
   claim if reading < 180 { result.background is :numbered(color) and looks_blue(color) }
   claim if reading > 240 { result.background is :numbered(color) and looks_red(color) }
-  claim if 180 <= reading <= 240 { result.background is :numbered(color) and looks_green(color) }
+  claim if 180 <= reading <= 220 { result.background is :numbered(color) and looks_green(color) }
+  claim if 220 < reading <= 240 {
+    result.background is :numbered(color) and (looks_green(color) or looks_yellow(color))
+  }
 
   background = background_for(reading)
   is_dark = reading < 160 or reading > 280
@@ -36,9 +39,10 @@ spec fn looks_blue(color: Int) -> Bool {
 // From orange to red.
 spec fn looks_red(color: Int) -> Bool { is_mix(color) and red(color) > green(color) >= blue(color) }
 
-// From turquoise to yellow, but not gray.
 spec fn looks_green(color: Int) -> Bool {
-  is_mix(color)
-    and green(color) >= max(red(color), blue(color))
-    and green(color) > min(red(color), blue(color))
+  is_mix(color) and green(color) > max(red(color), blue(color))
+}
+
+spec fn looks_yellow(color: Int) -> Bool {
+  is_mix(color) and red(color) == green(color) > blue(color)
 }

@@ -45,9 +45,22 @@ test "the writing stands out from every color" {
 // and some oranges are nearest to the yellow of a comfortable room.
 test "with only 16 colors, cold rooms are still blue and hot ones red, and no others are" {
   for reading in -250..950 {
-    style = Style { background: temperature_style(reading).background }
-    sent = tui.format_runs([tui.Run { text: " ", style }], :ansi16)
+    sent = in_16_colors(temperature_style(reading).background)
     expect (sent.contains(";44m") or sent.contains(";104m")) == (reading < 180)
     expect (sent.contains(";41m") or sent.contains(";101m")) == (reading > 240)
+  }
+}
+
+// What a terminal with only 16 colors is sent for a cell of this color.
+fn in_16_colors(color: tui.Color) -> Text {
+  tui.format_runs([tui.Run { text: " ", style: Style { background: color } }], :ansi16)
+}
+
+test "a cool but comfortable room differs from one at 21°, and is green even with only 16 colors" {
+  usual = temperature_style(210).background
+  for reading in 180..200 {
+    cool = temperature_style(reading).background
+    expect in_16_colors(cool).contains(";42m") or in_16_colors(cool).contains(";102m")
+    expect cool != usual and in_16_colors(cool) != in_16_colors(usual)
   }
 }
