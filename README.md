@@ -18,7 +18,7 @@ It needs a terminal of at least 80 by 24, and looks best with 256 colors. A stor
 | `n` | Start the storm again |
 | `?`, `q` | Show the briefing, and quit |
 
-Blue rooms are too cold, and orange and red ones too hot. Each room also shows its valve, and its flow in liters an hour. Each morning brings a report of fuel burned, uncomfortable hours and complaints. Left alone, the building burns 300 liters and has 422.5 uncomfortable hours. It can be done with none.
+Blue rooms are too cold, green and yellow ones are comfortable, and orange and red ones are too hot. Each room also shows its valve, and its flow in liters an hour. Each morning brings a report of fuel burned, uncomfortable hours and complaints. Left alone, the building burns 300 liters and has 422.5 uncomfortable hours. It can be done with none.
 
 If anyone was uncomfortable, the summary at the end names the worst room and suggests what to try. That's a rule of thumb about one room, and doesn't weigh the pump or the thermostat.
 
@@ -32,7 +32,7 @@ If anyone was uncomfortable, the summary at the end names the worst room and sug
 - **Reports.** There's one for each 24 hours, which holds just what happened in them and is never rewritten. The days add up to the whole storm, in oil and in each room's hours and complaints.
 - **Advice.** From a storm's records, the room that's chosen has the most uncomfortable hours, with the lower number in a tie, and there's none if nobody was uncomfortable. The hours are that room's own, of its greater trouble. The remedy never opens that room's valve if it's wide open, and never turns it down if it's shut or the room was too cold. Putting that into words on the summary is only tested.
 - **The clock.** A tick does nothing to the building while the game is paused or a page is open. Otherwise the storm moves on, and each morning pauses the game and brings up the report on the day that has just ended. No tick moves a valve, the pump or the thermostat.
-- **Colors.** The color for a temperature is blue below 18°, orange or red above 24°, and from turquoise through green to yellow in between.
+- **Colors.** The color for a temperature is blue below 18°, green from 18° to 22°, green or yellow from there to 24°, and orange or red above that.
 
 The proofs stop at the game's state and at the choice of a color or a remedy. They share with the code the rounding of a temperature to tenths, the weather, and the amounts of oil for each fire and pump speed.
 
@@ -42,7 +42,7 @@ The proofs stop at the game's state and at the choice of a color or a remedy. Th
 - The building's heat is accounted for, to within rounding. The fire heats only the water, a flow carries heat only to its own room, and a window or a door acts only where it is. The water stays between 0° and 95°.
 - When a resident shuts the window, props or closes the door, and how a comfortable spell puts a complaint off.
 - With the controls as they start, open windows make the far rooms colder. No fixed choice of pump speed and thermostat can do the valves' job, and an attentive caretaker can keep everyone comfortable.
-- That cold rooms are still blue and hot ones red on a terminal with only 16 colors.
+- That a room from 18.0° to 19.9° is a different green from one at 21°. That it still is on a terminal with only 16 colors, where cold rooms are still blue and hot ones red.
 - The keys, the news and all that's on the screen. That includes that each room is drawn with its own color, valve, flow, window and door, that each report prints its own day and the one before, and that its printed totals are the sums of its printed rows.
 
 ## What's checked as it runs

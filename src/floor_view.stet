@@ -62,15 +62,13 @@ pub fn draw(edit frame: Frame, app: App) {
   }
 }
 
-// This goes in the corner below the boiler room.
+// This goes in the corner below the boiler room. The comfortable range is written across just the
+// colors that it covers.
 fn draw_legend(edit frame: Frame) {
-  for row, line in ["", "", " <18°  >24°"] {
-    frame.put(0, 13 + row, line.pad_end(west_wall), Style {})
-  }
-
-  frame.put(1, 13, "cold   hot", Style {})
-  for column, reading in [130, 150, 170, 190, 210, 210, 230, 245, 270, 290] {
-    frame.put(1 + column, 14, " ", temperature_style(reading))
+  frame.put(0, 13, "cold     hot", Style {})
+  readings = [130, 150, 170, 180, 190, 200, 220, 230, 240, 245, 270, 290]
+  for column, mark in "   18-24°   ".char_list() {
+    frame.put(column, 14, "{mark}", temperature_style(readings[column]))
   }
 }
 

@@ -175,9 +175,9 @@ test "the plan follows a storm that's left alone, in which near rooms are hot an
 
 test "the legend has the cold colors under the word cold, and the hot ones under hot" {
   shown = Plan.of(App.new())
-  (cold, row) = shown.find("cold   hot")
+  (cold, row) = shown.find("cold     hot")
   expect shown.rows[row + 1][cold].style == temperature_style(0)
-  expect shown.rows[row + 1][cold + 9].style == temperature_style(400)
+  expect shown.rows[row + 1][cold + 11].style == temperature_style(400)
 }
 
 // Whether this is a numbered color with more green in it than red or blue.

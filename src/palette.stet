@@ -3,7 +3,7 @@ import extra/tui { Style }
 import ./degrees { Reading }
 import ./resident
 
-// Blues are too cold, greens are comfortable, and oranges and reds are too hot.
+// Blues are too cold, greens and yellow are comfortable, and oranges and reds are too hot.
 pub fn temperature_style(reading: Reading) -> Style {
   // These use the briefing's own numbers, and judge a color by what it's mixed from.
   claim if reading < 180 { result.background is :numbered(color) and looks_blue(color) }
@@ -21,7 +21,7 @@ pub fn temperature_style(reading: Reading) -> Style {
 fn background_for(reading: Reading) -> u8 {
   match resident.comfort(reading) {
     :too_cold => if reading < 140 { 19 } else if reading < 160 { 26 } else { 75 }
-    :comfortable => if reading < 200 { 116 } else if reading <= 220 { 114 } else { 186 }
+    :comfortable => if reading < 200 { 71 } else if reading <= 220 { 114 } else { 186 }
     :too_hot => if reading <= 250 { 215 } else if reading <= 280 { 202 } else { 160 }
   }
 }

@@ -27,10 +27,18 @@ test "the color changes just where comfort does" {
 }
 
 test "as a room warms, its color goes one way round the wheel, from blue to red" {
-  var hues = List.filled_by(1200, step => hue(temperature_style(step - 250).background).round())
-  hues.dedup()
+  var colors = List.filled_by(1200, step => temperature_style(step - 250).background)
+  colors.dedup()
+  hues = colors.map(color => hue(color).round())
   expect hues.size == 9 and hues[0] == 240.0 and hues[8] == 0.0
   expect hues.reversed().is_sorted()
+
+  // Two steps of one hue have to be told apart by how light they are.
+  for step in 1..9 {
+    if hues[step] == hues[step - 1] {
+      expect luminance(colors[step]) >= 1.5 * luminance(colors[step - 1])
+    }
+  }
 }
 
 test "the writing stands out from every color" {
