@@ -201,6 +201,19 @@ test "the legend has the comfortable range written on just the comfortable color
     == [179, 180, 240, 241].map(reading => temperature_style(reading))
 }
 
+// The style of the first cell of a room's flow bar.
+fn Plan.bar_style(self, room: Room) -> Style {
+  (left, top) = @find_room(room)
+  @rows[top + 3][left].style
+}
+
+test "as the game starts, no room's flow bar is black" {
+  shown = Plan.of(App.new())
+  for room in 0..room_count {
+    expect shown.bar_style(room).color is not :numbered(16) | :black
+  }
+}
+
 test "the flames follow the fire, and the pipes show arrows unless every valve is shut" {
   var controls = Controls { valves: [0; room_count] }
   still = Plan.of(running(controls))
