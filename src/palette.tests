@@ -1,24 +1,5 @@
+import ./eye { contrast, hue, in_16_colors, luminance }
 import ./resident { coldest_comfortable, warmest_comfortable }
-
-// The red, green and blue that a terminal shows for a numbered color, each from 0 to 1.
-fn light_of(color: tui.Color) -> (F64, F64, F64) {
-  :numbered(number) = color else panic("the palette's colors are numbered")
-  levels = [0.0, 0.37, 0.53, 0.69, 0.84, 1.0]
-  mix = Int(number) - 16
-  (levels[mix / 36], levels[mix / 6 % 6], levels[mix % 6])
-}
-
-// The angle on the color wheel, from red at 0°, by green at 120°, to blue at 240°.
-fn hue(color: tui.Color) -> F64 {
-  (r, g, b) = light_of(color)
-  angle = (3.0.sqrt() * (g - b)).atan2(2.0 * r - g - b).to_degrees()
-  if angle < 0.0 { angle + 360.0 } else { angle }
-}
-
-fn luminance(color: tui.Color) -> F64 {
-  (r, g, b) = light_of(color)
-  0.21 * r.pow(2.2) + 0.72 * g.pow(2.2) + 0.07 * b.pow(2.2)
-}
 
 test "the color changes just where comfort does" {
   for edge in [coldest_comfortable - 1, warmest_comfortable] {
@@ -44,8 +25,7 @@ test "as a room warms, its color goes one way round the wheel, from blue to red"
 test "the writing stands out from every color" {
   for reading in -250..950 {
     style = temperature_style(reading)
-    (ink, paper) = (luminance(style.color) + 0.05, luminance(style.background) + 0.05)
-    expect max(ink / paper, paper / ink) >= 4.5
+    expect contrast(style.color, style.background) >= 4.5
   }
 }
 
@@ -57,11 +37,6 @@ test "with only 16 colors, cold rooms are still blue and hot ones red, and no ot
     expect (sent.contains(";44m") or sent.contains(";104m")) == (reading < 180)
     expect (sent.contains(";41m") or sent.contains(";101m")) == (reading > 240)
   }
-}
-
-// What a terminal with only 16 colors is sent for a cell of this color.
-fn in_16_colors(color: tui.Color) -> Text {
-  tui.format_runs([tui.Run { text: " ", style: Style { background: color } }], :ansi16)
 }
 
 test "a cool but comfortable room differs from one at 21°, and is green even with only 16 colors" {
