@@ -19,6 +19,7 @@
 - Time passes in steps of six minutes, and a day runs from 07:00 to 07:00.
 - 18.0° and 24.0° are both comfortable. People and the thermostat go by the tenths that the screen shows. Nobody lives in the hall, so it has no uncomfortable hours.
 - A room from 18.0° to 19.9° is a darker green than one at 21°. The legend has "18-24°" written across just the comfortable colors.
+- A flow bar is purple, or pink in a room whose color is dark: below 16° or above 28°.
 - Each resident opens the window at a temperature of their own, from 24.5° to 26°, and shuts it at 20°.
 - A resident props the door at 23.5° or more, or below 16°, and closes it between 19° and 22°.
 - A resident complains after two to six hours of discomfort, depending on who they are, and then starts counting again. Comfortable time winds the count back.

@@ -18,7 +18,7 @@ It needs a terminal of at least 80 by 24, and looks best with 256 colors. A stor
 | `n` | Start the storm again |
 | `?`, `q` | Show the briefing, and quit |
 
-Blue rooms are too cold, green and yellow ones are comfortable, and orange and red ones are too hot. Each room also shows its valve, and its flow in liters an hour. Each morning brings a report of fuel burned, uncomfortable hours and complaints. Left alone, the building burns 300 liters and has 422.5 uncomfortable hours. It can be done with none.
+Blue rooms are too cold, green and yellow ones are comfortable, and orange and red ones are too hot. Each room also shows its valve, and its flow in liters an hour, with a purple or pink bar. Each morning brings a report of fuel burned, uncomfortable hours and complaints. Left alone, the building burns 300 liters and has 422.5 uncomfortable hours. It can be done with none.
 
 If anyone was uncomfortable, the summary at the end names the worst room and suggests what to try. That's a rule of thumb about one room, and doesn't weigh the pump or the thermostat.
 
@@ -43,7 +43,7 @@ The proofs stop at the game's state and at the choice of a color or a remedy. Th
 - When a resident shuts the window, props or closes the door, and how a comfortable spell puts a complaint off.
 - With the controls as they start, open windows make the far rooms colder. No fixed choice of pump speed and thermostat can do the valves' job, and an attentive caretaker can keep everyone comfortable.
 - That a room from 18.0° to 19.9° is a different green from one at 21°. That it still is on a terminal with only 16 colors, where cold rooms are still blue and hot ones red.
-- The keys, the news and all that's on the screen. That includes that each room is drawn with its own color, valve, flow, window and door, that each report prints its own day and the one before, and that its printed totals are the sums of its printed rows.
+- The keys, the news and all that's on the screen. That includes that each room is drawn with its own color, valve, flow, window and door, that its flow bar stands out in every color, that each report prints its own day and the one before, and that its printed totals are the sums of its printed rows.
 
 ## What's checked as it runs
 Overflow, indexes, that each temperature is a finite number, and that the building isn't ticked past the storm's end. The proofs are about ticks that pass those checks.

@@ -4,7 +4,7 @@ import ./app { App }
 import ./degrees { degrees_text }
 import ./dorm { Dorm }
 import ./heat
-import ./palette { temperature_style }
+import ./palette { flow_bar_style, temperature_style }
 import ./pipes
 import ./plan { Place, Room, room_count }
 import ./resident
@@ -136,12 +136,13 @@ fn draw_room(edit frame: Frame, app: App, room: Room) {
   lines = [
     degrees_text(reading).pad_end(6) + feeling,
     "valve {app.dorm.controls.valves[room]}",
-    flow_bar(flow) + "{liters(flow)}".pad_start(4),
+    "{liters(flow)}".pad_start(room_width),
   ]
   for row, line in lines {
     frame.put(left, top + 1 + row, line.pad_end(room_width), style)
   }
 
+  frame.put(left, top + 3, flow_bar(flow), flow_bar_style(reading))
   if app.has_just_complained(room) { frame.put(left + 6, top + 1, " !! ", alarm) }
 
   title = "{plan.number(room)} {resident.habits(room).name}"

@@ -1,7 +1,6 @@
 // These tests read the plan as a player does. They find a room by the number that's printed in it,
 // and look at what's drawn in and around it.
 import ./dorm { Controls }
-import ./eye { contrast, hue, in_16_colors }
 
 data Cell { glyph: Char, style: Style }
 type Plan { rows: List<List<Cell>> }
@@ -97,6 +96,7 @@ fn expect_own_inside(shown: Plan, app: App, room: Room) {
 
   flow = pipes.flow(controls.valves, controls.pump, room)
   expect shown.text_at(left, top + 3, 6) == flow_bar(flow)
+  expect shown.rows[top + 3][left..left + 6].all(cell => cell.style == flow_bar_style(tenths))
   expect shown.text_at(left + 6, top + 3, 4).trim() == "{(F64(flow) / 1000.0).round()}"
 }
 
@@ -213,30 +213,6 @@ test "as the game starts, no room's flow bar is black" {
   for room in 0..room_count {
     expect shown.bar_style(room).color is not :numbered(16) | :black
   }
-}
-
-test "a flow bar shows in every room's color, and can't be taken for a dark or a light terminal" {
-  // The thermostat is in a room that's starved, so the near rooms get very hot.
-  var app = running(Controls { valves: [9, 9, 9, 7, 6, 5, 4, 3, 2, 2, 1, 1], pump: 5 })
-  var room_colors = List<tui.Color>()
-  for _ in 0..60 {
-    wait(edit app, 10)
-    shown = Plan.of(app)
-    for room in 0..room_count {
-      bar = shown.bar_style(room)
-      expect bar.background == temperature_style(app.dorm.reading(:room(room))).background
-      expect contrast(bar.color, bar.background) >= 2.5
-      expect contrast(bar.color, :numbered(16)) >= 2.0
-        and contrast(bar.color, :numbered(231)) >= 2.0
-
-      // No temperature is a purple or a pink, even with only 16 colors.
-      expect 270.0 <= hue(bar.color) <= 330.0
-      expect in_16_colors(bar.color).contains(";45m") or in_16_colors(bar.color).contains(";105m")
-      room_colors.push_unique(bar.background)
-    }
-  }
-
-  expect room_colors.size == 9
 }
 
 test "the flames follow the fire, and the pipes show arrows unless every valve is shut" {

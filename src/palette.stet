@@ -14,9 +14,17 @@ pub fn temperature_style(reading: Reading) -> Style {
   }
 
   background = background_for(reading)
-  is_dark = reading < 160 or reading > 280
-  Style { background: :numbered(background), color: :numbered(if is_dark { 231 } else { 16 }) }
+  color: u8 = if is_dark(reading) { 231 } else { 16 }
+  Style { background: :numbered(background), color: :numbered(color) }
 }
+
+// The bar is purple, or pink in a dark room. In black or white it would look like a gap through to
+// the terminal's own background.
+pub fn flow_bar_style(reading: Reading) -> Style {
+  Style { ..temperature_style(reading), color: :numbered(if is_dark(reading) { 213 } else { 91 }) }
+}
+
+fn is_dark(reading: Reading) -> Bool { reading < 160 or reading > 280 }
 
 fn background_for(reading: Reading) -> u8 {
   match resident.comfort(reading) {

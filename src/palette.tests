@@ -47,3 +47,16 @@ test "a cool but comfortable room differs from one at 21°, and is green even wi
     expect cool != usual and in_16_colors(cool) != in_16_colors(usual)
   }
 }
+
+test "a flow bar shows in every room's color, and can't be taken for a dark or a light terminal" {
+  for reading in -250..950 {
+    bar = flow_bar_style(reading)
+    expect bar.background == temperature_style(reading).background
+    expect contrast(bar.color, bar.background) >= 2.5
+    for terminal in [u8(16), 231] { expect contrast(bar.color, :numbered(terminal)) >= 2.0 }
+
+    // No temperature is a purple or a pink, even with only 16 colors.
+    expect 270.0 <= hue(bar.color) <= 330.0
+    expect in_16_colors(bar.color).contains(";45m") or in_16_colors(bar.color).contains(";105m")
+  }
+}
