@@ -89,6 +89,12 @@ test "time passes only while it's running, and five times as quickly when it's f
   expect game.screen().contains("Monday 13:00")
 }
 
+test "f changes the title bar while the clock is paused" {
+  expect after("").screen().contains("PAUSED, normal: press space")
+  screen = after("f").screen()
+  expect screen.contains("PAUSED, fast: press space") and screen.contains("Monday 07:00")
+}
+
 test "each room is colored by its own temperature" {
   var game = after("{down}f ")
   game.wait(12s)
