@@ -425,6 +425,29 @@ test "any keys, at any time in the storm, leave a screen that fits" (choices: Li
   }
 }
 
+test "until the storm is over, any key that changes the game changes the screen" (
+  choices: List<u8>,
+) {
+  var game = Game.new()
+  for choice in choices.first_items(40) {
+    if game.app.dorm.is_over() { break }
+    screen_before = game.screen()
+    app_before = game.app
+    events = game.session.active_events().filter(event => event != :key(:char('q'), :plain))
+    game.session.send_event(events[choice % events.size])
+    screen = game.screen()
+    expect game.app == app_before or screen != screen_before
+
+    if game.app.page is none {
+      pace = if game.app.pace.tick_length == 60ms { "fast" } else { "normal" }
+      state = if game.app.is_paused { "PAUSED, {pace}: press space" } else { "running, {pace}" }
+      expect screen.lines()[0].trim().ends_with(" {state}")
+    }
+
+    for _ in 0..choice { game.app.tick() }
+  }
+}
+
 test "news goes stale after six hours" {
   // With the thermostat in the hall and the valves turned down, the last day is uneventful.
   var game = finished_game(
