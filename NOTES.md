@@ -28,6 +28,7 @@
 - The summary's worst room has the most hours cold and hot together, and a tie goes to the lower number. It was "too cold" if its cold hours are at least its hot hours, and the line gives the hours of that one kind.
 - That line ends by the room's valve as it stands now, even if it was turned after the storm. A cold room gets "Try opening its valve.", or at 9 "Try turning down the warmer rooms." A hot one gets "Try turning its valve down.", or at 0 "Its valve is now shut."
 - The clock stops behind any report or dialog, and while the window is too small. It stays paused after each morning's report.
+- On the floor plan, the title bar gives the pace whether the clock runs or not, as in "PAUSED, fast: press space". Behind a page it says just "PAUSED", and after the storm "The storm is over".
 - Nothing is saved, and `q` quits without asking.
 
 ### Settled by the owner

@@ -56,7 +56,7 @@ fn title_bar(app: App) {
   } else if app.page is not none {
     "PAUSED"
   } else if app.is_paused {
-    "PAUSED: press space"
+    "PAUSED, {app.pace.name}: press space"
   } else {
     "running, {app.pace.name}"
   }

@@ -95,6 +95,16 @@ test "f changes the title bar while the clock is paused" {
   expect screen.contains("PAUSED, fast: press space") and screen.contains("Monday 07:00")
 }
 
+test "the longest day's name fits beside the longest state" {
+  var game = Game.new()
+  for _ in 0..2 { game.run_to_morning() }
+  game.press("\r")
+  expect has_line(
+    game.screen(),
+    "Dormitory in a Blizzard         Wednesday 07:00    PAUSED, normal: press space",
+  )
+}
+
 test "each room is colored by its own temperature" {
   var game = after("{down}f ")
   game.wait(12s)
