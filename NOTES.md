@@ -1,7 +1,7 @@
 # Notes
 
 ## Open questions about the spec
-- Should "Try turning down the warmer rooms" be withheld when those rooms' valves are already shut? The advice looks at one room's valve, so it says that to a caretaker who shuts every valve for the storm, and then opens the worst room's to 9. "Never to turn down one that's shut" is taken to be about the valve of the room that it names.
+None.
 
 ## Rules that must always hold
 1. A resident reacts only to the temperature of their own room. Nobody complains in a comfortable room, or leaves a window open in a cold one.
@@ -12,6 +12,9 @@
 6. Left alone, the near rooms overheat, and their open windows make the far rooms colder still. A caretaker who balances the loop can keep everyone comfortable, on less fuel.
 7. The closing advice never says to open its room's valve if that's wide open, or to turn it down if it's shut or the room was too cold. The room and hours that it names agree with the table above it.
 8. Every page fits 80 by 24.
+9. A day's columns in the logbook add up to its report's hours, complaints and oil, before rounding. A cell has an uncomfortable color just when that room had uncomfortable time in it.
+10. After going back, the storm runs exactly as if the discarded hours had never been played. Nothing earlier is rewritten, lost or counted twice.
+11. Reading the logbook changes nothing in the storm.
 
 ## Other rules that a player would notice
 - The storm is the same every time, so attempts can be compared. The wind goes from north to east to south, and the rooms that face it lose more heat. The two end rooms have an extra outside wall.
@@ -27,7 +30,13 @@
 - The fuel in a report includes what the pump's generator burns.
 - The summary's worst room has the most hours cold and hot together, and a tie goes to the lower number. It was "too cold" if its cold hours are at least its hot hours, and the line gives the hours of that one kind.
 - That line ends by the room's valve as it stands now, even if it was turned after the storm. A cold room gets "Try opening its valve.", or at 9 "Try turning down the warmer rooms." A hot one gets "Try turning its valve down.", or at 0 "Its valve is now shut."
-- The clock stops behind any report or dialog, and while the window is too small. It stays paused after each morning's report.
+- A column of the logbook exists once its first step is played, and covers its steps so far. Its cells go by the temperatures as each step begins, and the colder wins a tie for farthest from 21.0°.
+- A cell's `o` goes by the same steps as a report's "Window open". So a window that's shut as a column's first step begins doesn't count in that column.
+- A heading has `*` if one of its steps ran with other controls than the step before, so a change that's undone before the next step leaves none. The storm's first step never gives one.
+- The logbook opens at its newest column, or from a morning report at that day's last, and closes to where it was opened. Up and down go as far as they can when there are fewer than twelve columns that way.
+- Going back discards the selected column too, and leaves the game paused on the floor plan, with the same pace and selected place. At 07:00, the report on the day just ended stays, and doesn't open again.
+- "Last try" is from the most recent earlier finish of that day, or of the storm. It survives going back and `n`. An unfinished day or storm replaces nothing, and a report that stays keeps its line.
+- The clock stops behind any report, dialog or the logbook, and while the window is too small. It stays paused after each morning's report.
 - On the floor plan, the title bar gives the pace whether the clock runs or not, as in "PAUSED, fast: press space". Behind a page it says just "PAUSED", and after the storm "The storm is over".
 - Nothing is saved, and `q` quits without asking.
 
@@ -37,3 +46,4 @@
 - Residents react to a temperature in the step after the screen shows it. So a room that cools fast can show as cold with its window open, for one step.
 - The boiler has no cut-out for hot water. If the water nears boiling, a relief valve throws the extra heat away, and the oil is still burned.
 - The thermostat's setting is fixed. Uncomfortable hours are counted for each room and added up, so one hour with three cold rooms is three hours.
+- "Try turning down the warmer rooms." stays, even if their valves are shut.
