@@ -1,6 +1,7 @@
 // The state of the interface, and what the caretaker can do to it. It knows nothing of the screen.
 import ./clock
 import ./dorm { Controls, Dorm }
+import ./logbook { Logbook }
 import ./news
 import ./pipes { PumpSpeed, Valve }
 import ./plan { Place, Room }
@@ -26,6 +27,7 @@ pub type App {
   pub readonly is_paused: Bool = true,
   // Everything that has happened in this storm, oldest first.
   pub readonly news: List<news.Item> = [],
+  pub readonly logbook: Logbook = Logbook.new(),
 }
 
 pub fn App.new() -> App { App { dorm: Dorm.new() } }
@@ -85,6 +87,7 @@ pub fn App.tick(edit self) {
   if not @is_running() { return }
   before = @dorm
   @dorm.tick()
+  @logbook.note_tick(before, @dorm)
   for room, resident in @dorm.residents {
     for deed in news.deeds(before.residents[room], resident) {
       @news.push(news.Item { at: before.now, room, reading: before.reading(:room(room)), deed })

@@ -77,3 +77,11 @@ test "a headline lasts for six hours, and a complaint's mark for one" {
   expect app.headline() == if age <= 60 { some(complaint) } else { none }
   expect app.has_just_complained(4) == (age <= 10)
 }
+
+test "each tick goes in the logbook, which is empty when the storm starts again" {
+  var app = running(Controls {})
+  for _ in 0..20 { app.tick() }
+  expect app.logbook.columns.map(column => column.records) == [app.dorm.today]
+  app.restart(Controls {})
+  expect app.logbook.columns.is_empty()
+}
