@@ -15,12 +15,15 @@ It needs a terminal of at least 80 by 24, and looks best with 256 colors. A stor
 | `t` | Hang the thermostat in the selected place |
 | Space, `f` | Run or pause the clock, and make it fast or normal |
 | `r` | Read the morning reports again |
+| `l` | Open the logbook, where the arrows select a column |
 | `n` | Start the storm again |
 | `?`, `q` | Show the briefing, and quit |
 
 Blue rooms are too cold, green and yellow ones are comfortable, and orange and red ones are too hot. Each room also shows its valve, and its flow in liters an hour, with a purple or pink bar. Each morning brings a report of fuel burned, uncomfortable hours and complaints. Left alone, the building burns 300 liters and has 422.5 uncomfortable hours. It can be done with none.
 
 If anyone was uncomfortable, the summary at the end names the worst room and suggests what to try. That's a rule of thumb about one room, and doesn't weigh the pump or the thermostat.
+
+The logbook shows a day at a time, with a row for each room and a column for each two hours. A cell has the room's temperature that was farthest from 21°, on the plan's color for it, with `!` if the resident complained, or else `o` if the window was open. A heading has `*` if the controls changed. Under the grid are the selected column's oil, hours and complaints, and the controls that it began with.
 
 ## What's proved
 - **Residents.** In each tick, what a resident does follows from their own habits, how they were before and the temperature of their own room as the tick begins. Nobody complains in a comfortable room, or keeps a window open in a cold one. Each opens the window just when the room reaches their own limit, which is from 24.5° to 26°. Nobody complains twice without two hours of discomfort in between, or bears six in a row in silence.

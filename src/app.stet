@@ -1,7 +1,7 @@
 // The state of the interface, and what the caretaker can do to it. It knows nothing of the screen.
 import ./clock
 import ./dorm { Controls, Dorm }
-import ./logbook { Logbook }
+import ./logbook { Logbook, columns_per_day }
 import ./news
 import ./pipes { PumpSpeed, Valve }
 import ./plan { Place, Room }
@@ -16,7 +16,13 @@ pub table Pace | tick_length: Duration | next: Pace {
 }
 
 // What's in front of the floor plan. Time stands still while anything is.
-pub type Page = briefing | report(day: Size) | summary | restart
+pub type Page =
+  | briefing
+  | report(day: Size)
+  | summary
+  | restart
+  | empty_logbook
+  | logbook(selected: Size, opened_from: Page?)
 
 pub type App {
   pub readonly dorm: Dorm,
@@ -124,8 +130,34 @@ pub fn App.turn_page(edit self, by: Int) {
   }
 }
 
+pub fn App.show_logbook(edit self) {
+  claim identical(self, App { ..old self, page: @page })
+
+  @page = if @page is some(:report(day)) {
+    :logbook((day + 1) * columns_per_day - 1, @page)
+  } else if Size.of(@logbook.columns.size - 1) is some(newest) {
+    :logbook(newest, @page)
+  } else {
+    :empty_logbook
+  }
+}
+
+// Selects an earlier or a later column, and stops at the first and the newest.
+pub fn App.move_in_logbook(edit self, by: Int) {
+  claim identical(self, App { ..old self, page: @page })
+
+  some(:logbook(selected, opened_from)) = @page else return
+  @page = :logbook((selected + by).clamp(0, @logbook.columns.size - 1), opened_from)
+}
+
 pub fn App.close_page(edit self) {
-  @page = if @page is some(:report(day)) and day == clock.storm_days - 1 { :summary } else { none }
+  claim identical(self, App { ..old self, page: @page })
+
+  @page = match @page {
+    some(:report(day)) if day == clock.storm_days - 1 => :summary
+    some(:logbook(_, opened_from)) => opened_from
+    else => none
+  }
 }
 
 // A complaint is over in a tick, so the screen goes on showing it for an hour.

@@ -24,6 +24,8 @@ pub fn time_of_day(now: Tick) -> Text {
   "{(minutes / 60).zero_pad(2)}:{(minutes % 60).zero_pad(2)}"
 }
 
+pub fn day_and_time(now: Tick) -> Text { "{weekday(now)} {time_of_day(now)}" }
+
 pub fn hours_text(ticks: Int) -> Text { "{ticks / ticks_per_hour}.{ticks % ticks_per_hour}" }
 
 expect weekday(0) == "Monday" and time_of_day(0) == "07:00"

@@ -8,7 +8,9 @@ pub fn reading(celsius: F64) -> Reading {
   (celsius * 10.0).round().to_int() else panic("a temperature is a finite number")
 }
 
-pub fn degrees_text(reading: Reading) -> Text { "{(F64(reading) / 10.0).to_fixed(1)}°" }
+pub fn number_text(reading: Reading) -> Text { (F64(reading) / 10.0).to_fixed(1) }
+
+pub fn degrees_text(reading: Reading) -> Text { "{number_text(reading)}°" }
 
 expect reading(17.96) == 180 and reading(-0.26) == -3
 expect reading(17.949) == 179 and reading(24.049) == 240 and reading(24.051) == 241

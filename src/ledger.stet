@@ -1,4 +1,5 @@
 // The caretaker's records for a stretch of time: each room's troubles, and the oil that was burned.
+import ./clock { hours_text }
 import ./plan { Room, room_count }
 import ./resident { Comfort, Resident }
 
@@ -57,6 +58,13 @@ pub fn Ledger.total(self) -> Record {
     window_ticks: @rooms.sum(record => record.window_ticks),
     complaints: @complaints,
   }
+}
+
+pub fn complaints_text(count: Int) -> Text { count.with_noun("complaint", "complaints") }
+
+pub fn Ledger.totals_text(self) -> Text {
+  hours = hours_text(@total().uncomfortable_ticks())
+  "{liters_text(@oil())} of oil, {hours} uncomfortable hours, {complaints_text(@complaints)}."
 }
 
 test "each tick goes in its own room's record, and in the total" {

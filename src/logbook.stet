@@ -7,6 +7,7 @@ import ./plan { room_count }
 import ./resident
 
 const ticks_per_column = 2 * clock.ticks_per_hour
+pub const columns_per_day = clock.ticks_per_day / ticks_per_column
 
 // The middle of the comfortable range, so any uncomfortable reading is farther from it than any
 // comfortable one.

@@ -5,7 +5,9 @@ import ./app { App, Page }
 import ./clock { hours_text }
 import ./dorm { Controls }
 import ./floor_view
-import ./ledger { Ledger, liters_text }
+import ./ledger { Ledger, complaints_text }
+import ./logbook { columns_per_day }
+import ./logbook_view
 import ./plan
 import ./report_view
 import ./weather
@@ -45,7 +47,10 @@ fn main_screen(app: App) {
   status_lines(app)
   news_line(app)
   if app.page is not none { return }  // A page has its own keys.
-  ui.label(" arrows select   + - or 0-9 valve   [ ] pump   t thermostat here", style: faint)
+  ui.label(
+    " arrows select   + - or 0-9 valve   [ ] pump   t thermostat here   l logbook",
+    style: faint,
+  )
   ui.label(" space run/pause   f fast   r reports   n start again   ? help   q quit", style: faint)
 }
 
@@ -63,7 +68,7 @@ fn title_bar(app: App) {
 
   ui.row(style: Style { reverse: true }, () => {
     ui.label(" Dormitory in a Blizzard", style: Style { bold: true }, width: :fixed(33))
-    ui.label("{clock.weekday(now)} {clock.time_of_day(now)}", width: :fill)
+    ui.label(clock.day_and_time(now), width: :fill)
     ui.label("{state} ")
   })
 }
@@ -77,7 +82,7 @@ fn status_lines(app: App) {
   }
 
   ui.label(" {selection_line(app, period, records)}", style: Style { bold: true })
-  ui.label(" {totals_line(period, records)}")
+  ui.label(" Building {period}: {records.totals_text()}")
 }
 
 fn selection_line(app: App, period: Str, records: Ledger) -> Text {
@@ -88,14 +93,6 @@ fn selection_line(app: App, period: Str, records: Ledger) -> Text {
   "{plan.number(room)}: radiator {watts.to_fixed(0)} W, and {period} {hours_text(record.cold_ticks)} h cold, "
     + "{hours_text(record.hot_ticks)} h hot, {complaints_text(record.complaints)}."
 }
-
-fn totals_line(period: Str, records: Ledger) -> Text {
-  hours = hours_text(records.total().uncomfortable_ticks())
-  "Building {period}: {liters_text(records.oil())} of oil, {hours} uncomfortable hours, "
-    + "{complaints_text(records.complaints)}."
-}
-
-fn complaints_text(count: Int) -> Text { count.with_noun("complaint", "complaints") }
 
 fn news_line(app: App) {
   latest = app.headline() else return ui.label(" All quiet.")
@@ -110,6 +107,8 @@ fn page_dialog(edit app: App, page: Page) {
     :report(day) => report_view.morning_title(day)
     :summary => "The whole storm"
     :restart => "Start the storm again?"
+    :empty_logbook => "Logbook"
+    :logbook(selected, _) => logbook_view.title(selected)
   }
 
   ui.dialog("page", title, width: :fixed(width), () => {
@@ -127,6 +126,14 @@ fn page_dialog(edit app: App, page: Page) {
         report_keys(edit app)
       }
       :restart => restart_choices(edit app)
+      :empty_logbook => {
+        ui.label("Nothing is logged yet.")
+        ui.text("\nenter close   q quit", style: faint)
+      }
+      :logbook(selected, _) => {
+        logbook_view.page(app.logbook, selected)
+        logbook_keys(edit app)
+      }
     }
 
     if ui.is_pressed(:enter) or ui.is_pressed(:escape) { app.close_page() }
@@ -148,16 +155,26 @@ const briefing = """
               but its generator drinks oil.
   THERMOSTAT  t hangs it in the selected room, or the hall. The boiler aims
               for 21° there, and knows nothing about anywhere else.
+  LOGBOOK     l shows how every room fared, two hours at a time.
 
   A gap in the hall's wall is a propped door, and !! is a complaint. Space
   starts and stops the clock. You can change things while it's stopped.
   """
 
 fn report_keys(edit app: App) {
-  ui.text("\nenter go on   ← → other reports   n start again   q quit", style: faint)
+  ui.text("\nenter go on   ← → other reports   l logbook   n start again   q quit", style: faint)
   if ui.is_pressed(:left) { app.turn_page(-1) }
   if ui.is_pressed(:right) { app.turn_page(1) }
+  if ui.is_pressed(:char('l')) { app.show_logbook() }
   if ui.is_pressed(:char('n')) { app.offer_restart() }
+}
+
+fn logbook_keys(edit app: App) {
+  ui.text("\nenter close   ← → two hours   ↑ ↓ a day   q quit", style: faint)
+  if ui.is_pressed(:left) { app.move_in_logbook(-1) }
+  if ui.is_pressed(:right) { app.move_in_logbook(1) }
+  if ui.is_pressed(:up) { app.move_in_logbook(-columns_per_day) }
+  if ui.is_pressed(:down) { app.move_in_logbook(columns_per_day) }
 }
 
 fn restart_choices(edit app: App) {
@@ -191,5 +208,6 @@ fn plan_keys(edit app: App) {
   if ui.is_pressed(:char('?')) { app.show_briefing() }
   if ui.is_pressed(:char('n')) { app.offer_restart() }
   if ui.is_pressed(:char('r')) { app.show_latest_report() }
+  if ui.is_pressed(:char('l')) { app.show_logbook() }
   if ui.is_pressed(:char('q')) { ui.quit() }
 }
