@@ -16,6 +16,7 @@ It needs a terminal of at least 80 by 24, and looks best with 256 colors. A stor
 | Space, `f` | Run or pause the clock, and make it fast or normal |
 | `r` | Read the morning reports again |
 | `l` | Open the logbook, where the arrows select a column |
+| `b` | In the logbook, go back to the start of the selected column |
 | `n` | Start the storm again |
 | `?`, `q` | Show the briefing, and quit |
 
@@ -24,6 +25,8 @@ Blue rooms are too cold, green and yellow ones are comfortable, and orange and r
 If anyone was uncomfortable, the summary at the end names the worst room and suggests what to try. That's a rule of thumb about one room, and doesn't weigh the pump or the thermostat.
 
 The logbook shows a day at a time, with a row for each room and a column for each two hours. A cell has the room's temperature that was farthest from 21°, on the plan's color for it, with `!` if the resident complained, or else `o` if the window was open. A heading has `*` if the controls changed. Under the grid are the selected column's oil, hours and complaints, and the controls that it began with.
+
+You can go back to the start of any column, even after the storm, and everything later is discarded. `k` keeps your present controls, and `o` takes that column's.
 
 ## What's proved
 - **Residents.** In each tick, what a resident does follows from their own habits, how they were before and the temperature of their own room as the tick begins. Nobody complains in a comfortable room, or keeps a window open in a cold one. Each opens the window just when the room reaches their own limit, which is from 24.5° to 26°. Nobody complains twice without two hours of discomfort in between, or bears six in a row in silence.

@@ -23,6 +23,7 @@ pub type Page =
   | restart
   | empty_logbook
   | logbook(selected: Size, opened_from: Page?)
+  | going_back(selected: Size, opened_from: Page?)
 
 pub type App {
   pub readonly dorm: Dorm,
@@ -41,6 +42,16 @@ pub fn App.new() -> App { App { dorm: Dorm.new() } }
 // Begins the storm again, with these controls.
 pub fn App.restart(edit self, controls: Controls) {
   self = App { dorm: Dorm.new(controls), page: none, pace: @pace }
+}
+
+// Takes up the storm again from the start of this column of the logbook, with these controls.
+pub fn App.go_back(edit self, column: Size, controls: Controls) {
+  @dorm = @logbook.go_back(column)
+  @dorm.controls = controls
+  now = @dorm.now
+  @news.retain(item => item.at < now)
+  @page = none
+  @is_paused = true
 }
 
 pub fn App.selected(self) -> Place {
@@ -150,12 +161,20 @@ pub fn App.move_in_logbook(edit self, by: Int) {
   @page = :logbook((selected + by).clamp(0, @logbook.columns.size - 1), opened_from)
 }
 
+pub fn App.offer_going_back(edit self) {
+  claim identical(self, App { ..old self, page: @page })
+
+  some(:logbook(selected, opened_from)) = @page else return
+  @page = :going_back(selected, opened_from)
+}
+
 pub fn App.close_page(edit self) {
   claim identical(self, App { ..old self, page: @page })
 
   @page = match @page {
     some(:report(day)) if day == clock.storm_days - 1 => :summary
     some(:logbook(_, opened_from)) => opened_from
+    some(:going_back(selected, opened_from)) => :logbook(selected, opened_from)
     else => none
   }
 }

@@ -85,3 +85,59 @@ test "each tick goes in the logbook, which is empty when the storm starts again"
   app.restart(Controls {})
   expect app.logbook.columns.is_empty()
 }
+
+type Step = set(Controls) | wait(u8) | go_back(u8)
+
+// Plays one tick, whatever had stopped the clock.
+fn App.step(edit self) {
+  (@page, @is_paused) = (none, false)
+  @tick()
+}
+
+// A game that went straight through, with these controls for each tick.
+fn played_straight(history: [Controls]) -> App {
+  var app = App.new()
+  for controls in history {
+    app.dorm.controls = controls
+    app.step()
+  }
+
+  app
+}
+
+test "after going back, it's as if the discarded hours had never been played" (steps: List<Step>) {
+  set_time_limit(120s)
+  var app = App.new(), history = List<Controls>()
+  for step in [Step.wait(250)] + steps.first_items(20) + [Step.go_back(1), :wait(250)] {
+    match step {
+      :set(controls) => app.dorm.controls = controls
+      :wait(ticks) => for _ in 0..min(Int(ticks), 1200 - history.size) {
+        history.push(app.dorm.controls)
+        app.step()
+      }
+      :go_back(columns) => if not history.is_empty() {
+        column = (-1 - Int(columns)).floor_mod(history.size.ceil_div(20))
+        app.go_back(column, app.dorm.controls)
+        history.truncate(20 * column)
+      }
+    }
+
+    var expected = played_straight(history)
+    expected.dorm.controls = app.dorm.controls
+    expect app.dorm == expected.dorm
+    expect app.logbook == expected.logbook and app.news == expected.news
+  }
+}
+
+test "going back to any column drops the news of its first tick, and keeps that of the tick before" {
+  finished = played_straight(List.filled(1200, Controls {}))
+  expect finished.news.any(item => item.at % 20 == 0)
+    and finished.news.any(item => item.at % 20 == 19)
+  var straight = App.new()
+  for column in 0..60 {
+    var app = copy finished
+    app.go_back(column, Controls {})
+    expect app.news == straight.news and app.dorm == straight.dorm
+    for _ in 0..20 { straight.step() }
+  }
+}

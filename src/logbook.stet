@@ -39,6 +39,13 @@ pub fn Logbook.note_tick(edit self, before: Dorm, after: Dorm) {
   @columns[@columns.size - 1].note_tick(before, after)
 }
 
+// Discards this column and all later ones, and returns the building as that column began.
+pub fn Logbook.go_back(edit self, column: Size) -> Dorm {
+  start = @columns[column].start
+  @columns.truncate(column)
+  start.value
+}
+
 fn Column.note_tick(edit self, before: Dorm, after: Dorm) {
   if before.controls != @latest_controls { @has_change = true }
   @latest_controls = before.controls

@@ -62,7 +62,7 @@ fn cell(column: Column, room: Room) -> Run {
   }
 }
 
-fn controls_lines(controls: Controls) {
+pub fn controls_lines(controls: Controls) {
   rooms = List.filled_by(room_count, room => "{plan.number(room)}")
   valves = controls.valves.map(valve => "{valve}".pad_start(3))
   thermostat = match controls.thermostat {

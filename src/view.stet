@@ -109,6 +109,7 @@ fn page_dialog(edit app: App, page: Page) {
     :restart => "Start the storm again?"
     :empty_logbook => "Logbook"
     :logbook(selected, _) => logbook_view.title(selected)
+    :going_back(_, _) => "Go back and try again?"
   }
 
   ui.dialog("page", title, width: :fixed(width), () => {
@@ -134,6 +135,7 @@ fn page_dialog(edit app: App, page: Page) {
         logbook_view.page(app.logbook, selected)
         logbook_keys(edit app)
       }
+      :going_back(selected, _) => going_back_choices(edit app, selected)
     }
 
     if ui.is_pressed(:enter) or ui.is_pressed(:escape) { app.close_page() }
@@ -155,7 +157,8 @@ const briefing = """
               but its generator drinks oil.
   THERMOSTAT  t hangs it in the selected room, or the hall. The boiler aims
               for 21° there, and knows nothing about anywhere else.
-  LOGBOOK     l shows how every room fared, two hours at a time.
+  LOGBOOK     l shows how every room fared, two hours at a time. From
+              there, b goes back to an earlier time, so you can try again.
 
   A gap in the hall's wall is a propped door, and !! is a complaint. Space
   starts and stops the clock. You can change things while it's stopped.
@@ -170,11 +173,26 @@ fn report_keys(edit app: App) {
 }
 
 fn logbook_keys(edit app: App) {
-  ui.text("\nenter close   ← → two hours   ↑ ↓ a day   q quit", style: faint)
+  ui.text("\nenter close   ← → two hours   ↑ ↓ a day   b go back to here   q quit", style: faint)
   if ui.is_pressed(:left) { app.move_in_logbook(-1) }
   if ui.is_pressed(:right) { app.move_in_logbook(1) }
   if ui.is_pressed(:up) { app.move_in_logbook(-columns_per_day) }
   if ui.is_pressed(:down) { app.move_in_logbook(columns_per_day) }
+  if ui.is_pressed(:char('b')) { app.offer_going_back() }
+}
+
+fn going_back_choices(edit app: App, column: Size) {
+  start = app.logbook.columns[column].start
+  ui.text("You'll go back to {clock.day_and_time(start.now)}. Everything later is discarded.")
+  ui.label("")
+  ui.label("The controls then were:")
+  logbook_view.controls_lines(start.controls)
+  ui.label("")
+  ui.label("k    keep my valves, pump and thermostat as they are now")
+  ui.label("o    put them back as they were then")
+  ui.label("esc  don't go back")
+  if ui.is_pressed(:char('k')) { app.go_back(column, app.dorm.controls) }
+  if ui.is_pressed(:char('o')) { app.go_back(column, start.controls) }
 }
 
 fn restart_choices(edit app: App) {

@@ -484,7 +484,7 @@ test "a larger window has the same game in its middle, and nothing around it" (
 ) {
   var game = Game.new()
   game.run_to_morning()
-  game.press(each("", "\r", "\r?", "n", "l"))
+  game.press(each("", "\r", "\r?", "n", "l", "lb"))
   usual = game.screen().lines().map(line => copy line)
   margin = " ".repeat(spare_columns / 2)
   game.session.resize((80 + spare_columns, 24))
@@ -869,4 +869,127 @@ test "after any storm, each cell on the screen is its own room's and column's" (
 
     game.press(up)
   }
+}
+
+test "going back with o undoes a valve's turn, and the day ends as if it were left alone" {
+  var game = after_turning_101_down()
+  game.press("{left}bo")
+  expect game.app.dorm.controls.valves[0] == 9 and game.screen().contains("Monday 09:00")
+  game.run_to_morning()
+  expect has_line(game.screen(), "Fuel burned 52.6 L   Uncomfortable hours 56.4   Complaints 5")
+}
+
+test "the offer to go back names the time and warns, and can be declined" {
+  summary = summary_after(Controls {}).screen()
+  var game = at_wednesday_evening()
+  (logbook, before) = (game.screen(), game.app)
+  expect logbook.contains("b go back")
+  game.press("b")
+  expect has_line(
+    game.screen(),
+    "You'll go back to Wednesday 21:00. Everything later is discarded.",
+  )
+
+  decline = each("\x1b", "\r")
+  game.press("{left}{up}" + decline)
+  expect game.screen() == logbook and game.app == before
+  game.press(decline)
+  expect game.screen() == summary
+}
+
+test "going back after the storm brings back the building as it was, and it ends the same" {
+  var game = at_wednesday_evening()
+  game.press("bo")
+  (screen, dorm) = (game.screen(), game.app.dorm)
+  expect screen.contains("Wednesday 21:00    PAUSED") and dorm.reports.size == 2
+  expect dorm.reading(:room(10)) == 135 and screen.contains("13.5°") and not screen.contains("OPEN")
+  expect [101, 102, 103, 104, 105, 106, 107, 108, 109, 110, 111, 112].filter(
+    number => dorm.residents[number - 101].has_door_propped
+  ) == [103, 105, 106, 109, 111, 112]
+  expect has_line(screen, "Building today: 37.0 L of oil, 70.5 uncomfortable hours, 20 complaints.")
+
+  game.run_to_summary()
+  expect has_line(game.screen(), "Fuel burned 299.7 L   Uncomfortable hours 422.5   Complaints 74")
+}
+
+fn Game.run_to_summary(edit self) {
+  while not @app.dorm.is_over() { @run_to_morning() }
+  @press("\r")
+}
+
+test "going back pauses the clock, and keeps the pace and the selected place" {
+  var game = after("f ")
+  game.wait(3s)
+  game.press("{right}{down}{down}l{left}b" + each("k", "o"))
+  game.wait(3s)
+  screen = game.screen()
+  expect screen.contains("Monday 09:00") and screen.contains("PAUSED, fast: press space")
+  expect screen.contains("▶104 Dara  ◀")
+}
+
+test "going back to the first column empties the logbook, and the new controls get no star" {
+  var game = after_turning_101_down()
+  game.press("{up}bkl")
+  expect has_line(game.screen(), "Nothing is logged yet.")
+  game.run_to(1)
+  game.press("l")
+  expect game.headings() == "07:00" and game.screen().contains("│ Valve   2   9 ")
+}
+
+test "going back with o to a column that began with a change brings its star back" {
+  var game = Game.new()
+  game.run_to(20)
+  game.press("]")
+  game.run_to(30)
+  game.press("[")
+  (choice, headings) = each(("o", "07:00 09:00*"), ("k", "07:00 09:00"))
+  game.press("lb" + choice)
+  game.run_to(30)
+  game.press("l")
+  expect game.headings() == headings
+}
+
+// A game at its summary. It was left alone, and then balanced from Wednesday 21:00 on a second try.
+fn balanced_from_wednesday() -> Game {
+  var game = at_wednesday_evening()
+  game.press("bo")
+  game.run_to_summary()
+  game.press("\r")
+  for room, valve in balanced.valves { game.set_valve(room, valve) }
+  game.press("{up}t]l" + up.repeat(2) + left.repeat(4) + "bk")
+  game.run_to_summary()
+  game
+}
+
+test "going back with k plays on with the present controls" {
+  var game = balanced_from_wednesday()
+  expect has_line(game.screen(), "Fuel burned 272.8 L   Uncomfortable hours 226.7   Complaints 40")
+  game.press(left.repeat(3))
+  expect has_line(game.screen(), "Fuel burned 61.7 L   Uncomfortable hours 79.6   Complaints 23")
+  game.press("l")
+  expect game.starred_columns() == [(3, "21:00*")]
+  game.press(up.repeat(2) + left.repeat(4))
+  expect has_line(
+    game.screen(),
+    "Wednesday 21:00: 5.4 L of oil, 6.8 uncomfortable hours, 1 complaint.",
+  )
+}
+
+test "going back to 07:00 keeps the report on the day just ended, and doesn't open it" {
+  var game = balanced_from_wednesday()
+  game.press(left.repeat(3))
+  report = game.dialog()
+  game.press("l{right}bo")
+  expect game.app.page is none and game.screen().contains("Thursday 07:00")
+  game.press("r")
+  expect game.dialog() == report
+  game.press("l")
+  expect game.screen().contains("│ Thursday 05:00: ")
+}
+
+// The page that's open, without what shows behind it.
+fn Game.dialog(edit self) -> Text {
+  screen = @screen()
+  (_, some(from_top)) = screen.cut_text("╭") else panic("no page is open")
+  from_top.cut_text("╯").0
 }
