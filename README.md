@@ -26,7 +26,7 @@ If anyone was uncomfortable, the summary at the end names the worst room and sug
 
 The logbook shows a day at a time, with a row for each room and a column for each two hours. A cell has the room's temperature that was farthest from 21°, on the plan's color for it, with `!` if the resident complained, or else `o` if the window was open. A heading has `*` if the controls changed. Under the grid are the selected column's oil, hours and complaints, and the controls that it began with.
 
-You can go back to the start of any column, even after the storm, and everything later is discarded. `k` keeps your present controls, and `o` takes that column's.
+You can go back to the start of any column, even after the storm, and everything later is discarded. `k` keeps your present controls, and `o` takes that column's. When you finish a day or the storm again, whether by going back or by starting again, its report gives the figures of your last try. Those last until you quit.
 
 ## What's proved
 - **Residents.** In each tick, what a resident does follows from their own habits, how they were before and the temperature of their own room as the tick begins. Nobody complains in a comfortable room, or keeps a window open in a cold one. Each opens the window just when the room reaches their own limit, which is from 24.5° to 26°. Nobody complains twice without two hours of discomfort in between, or bears six in a row in silence.

@@ -5,6 +5,7 @@ import ./logbook { Logbook, columns_per_day }
 import ./news
 import ./pipes { PumpSpeed, Valve }
 import ./plan { Place, Room }
+import ./tries { Tries }
 
 // The selection moves on a grid. The hall is the whole of its middle row.
 type Row = Int where 0 <= it <= 2
@@ -35,13 +36,14 @@ pub type App {
   // Everything that has happened in this storm, oldest first.
   pub readonly news: List<news.Item> = [],
   pub readonly logbook: Logbook = Logbook.new(),
+  pub readonly tries: Tries = Tries.new(),
 }
 
 pub fn App.new() -> App { App { dorm: Dorm.new() } }
 
 // Begins the storm again, with these controls.
 pub fn App.restart(edit self, controls: Controls) {
-  self = App { dorm: Dorm.new(controls), page: none, pace: @pace }
+  self = App { dorm: Dorm.new(controls), page: none, pace: @pace, tries: @tries }
 }
 
 // Takes up the storm again from the start of this column of the logbook, with these controls.
@@ -113,6 +115,7 @@ pub fn App.tick(edit self) {
 
   // The game stays paused after the report, so that there's time to act on it.
   if @dorm.reports.size > before.reports.size {
+    @tries.note_morning(@dorm)
     @is_paused = true
     @show_latest_report()
   }

@@ -1,5 +1,6 @@
 import ./plan { room_count }
 import ./degrees
+import ./ledger
 
 // Returns a game whose clock is running.
 fn running(controls: Controls) -> App {
@@ -139,5 +140,43 @@ test "going back to any column drops the news of its first tick, and keeps that 
     app.go_back(column, Controls {})
     expect app.news == straight.news and app.dorm == straight.dorm
     for _ in 0..20 { straight.step() }
+  }
+}
+
+type Attempt = set(Controls) | finish_day | wait(u8) | go_back(u8) | restart
+
+test "a report's last try is the finish before its own, in a plain list of them all" (
+  attempts: List<Attempt>,
+) {
+  set_time_limit(120s)
+  var app = App.new(), finishes = List<(Int, ledger.Ledger)>(), storms = List<ledger.Ledger>()
+  whole_storm = List.filled(5, Attempt.finish_day)
+  for attempt in whole_storm + attempts.first_items(20) + [Attempt.go_back(40)] + whole_storm {
+    var ticks = 0
+    match attempt {
+      :set(controls) => app.dorm.controls = controls
+      :finish_day => ticks = 240 - app.dorm.now % 240
+      :wait(count) => ticks = count
+      :go_back(column) => if app.dorm.now > 0 {
+        app.go_back(Int(column) % app.logbook.columns.size, app.dorm.controls)
+      }
+      :restart => app.restart(app.dorm.controls)
+    }
+
+    for _ in 0..min(ticks, 1200 - app.dorm.now) {
+      app.step()
+      day = app.dorm.now / 240 - 1
+      if app.dorm.now % 240 == 0 { finishes.push((day, app.dorm.reports[day])) }
+      if app.dorm.now == 1200 { storms.push(app.dorm.whole_storm) }
+    }
+
+    for day in 0..app.dorm.reports.size {
+      of_day = finishes.filter(finish => finish.0 == day).map(finish => finish.1)
+      expect app.tries.days[day].last_try == of_day.get(of_day.size - 2)
+    }
+
+    if app.dorm.is_over() {
+      expect app.tries.whole_storm.last_try == storms.get(storms.size - 2)
+    }
   }
 }

@@ -19,11 +19,12 @@ pub fn morning_title(day: Size) -> Text {
   "{clock.weekday((day + 1) * ticks_per_day)} morning: day {day + 1} of {clock.storm_days}"
 }
 
-pub fn morning(building: Dorm, day: Size) {
+pub fn morning(building: Dorm, day: Size, last_try: Ledger?) {
   report = building.reports[day]
   room_table(report)
   ui.label("")
   ui.label(headline(report), style: bold)
+  last_try_line(last_try)
   ui.label("The pump's generator took {liters_text(report.pump_oil)} of that oil.")
   if day > 0 {
     ui.label("The day before: {figures(building.reports[day - 1])}")
@@ -34,11 +35,12 @@ pub fn morning(building: Dorm, day: Size) {
   }
 }
 
-pub fn summary(building: Dorm) {
+pub fn summary(building: Dorm, last_try: Ledger?) {
   whole_storm = building.whole_storm
   room_table(whole_storm)
   ui.label("")
   ui.label(headline(whole_storm), style: bold)
+  last_try_line(last_try)
   ui.label("Left alone: {figures(untouched)}")
   ui.text(verdict(whole_storm.total().uncomfortable_ticks()), style: green)
   if advice.after_storm(whole_storm, building.controls.valves) is some(next_step) {
@@ -49,6 +51,10 @@ pub fn summary(building: Dorm) {
 fn headline(records: Ledger) -> Text {
   hours = hours_text(records.total().uncomfortable_ticks())
   "Fuel burned {liters_text(records.oil())}   Uncomfortable hours {hours}   Complaints {records.complaints}"
+}
+
+fn last_try_line(last_try: Ledger?) {
+  if last_try is some(records) { ui.label("Last try: {figures(records)}") }
 }
 
 fn figures(records: Ledger) -> Text {

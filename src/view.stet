@@ -119,11 +119,11 @@ fn page_dialog(edit app: App, page: Page) {
         ui.text("\nenter go to the floor plan   q quit", style: faint)
       }
       :report(day) => {
-        report_view.morning(app.dorm, day)
+        report_view.morning(app.dorm, day, app.tries.days[day].last_try)
         report_keys(edit app)
       }
       :summary => {
-        report_view.summary(app.dorm)
+        report_view.summary(app.dorm, app.tries.whole_storm.last_try)
         report_keys(edit app)
       }
       :restart => restart_choices(edit app)

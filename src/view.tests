@@ -877,6 +877,7 @@ test "going back with o undoes a valve's turn, and the day ends as if it were le
   expect game.app.dorm.controls.valves[0] == 9 and game.screen().contains("Monday 09:00")
   game.run_to_morning()
   expect has_line(game.screen(), "Fuel burned 52.6 L   Uncomfortable hours 56.4   Complaints 5")
+  expect not game.screen().contains("Last try")
 }
 
 test "the offer to go back names the time and warns, and can be declined" {
@@ -910,6 +911,7 @@ test "going back after the storm brings back the building as it was, and it ends
 
   game.run_to_summary()
   expect has_line(game.screen(), "Fuel burned 299.7 L   Uncomfortable hours 422.5   Complaints 74")
+  expect has_line(game.screen(), "Last try: 299.7 L, 422.5 hours, 74 complaints.")
 }
 
 fn Game.run_to_summary(edit self) {
@@ -992,4 +994,60 @@ fn Game.dialog(edit self) -> Text {
   screen = @screen()
   (_, some(from_top)) = screen.cut_text("╭") else panic("no page is open")
   from_top.cut_text("╯").0
+}
+
+test "only the days that were finished again have a last try, and the fullest pages fit" {
+  var game = balanced_from_wednesday()
+  screen = game.screen()
+  expect has_line(screen, "Last try: 299.7 L, 422.5 hours, 74 complaints.")
+  expect has_line(screen, "Left alone: 299.7 L, 422.5 hours, 74 complaints.")
+  expect game.closing_lines()
+    == ["A hard week.", "Worst was 106, too hot for 42.2 hours. Try turning its valve down."]
+  expect_whole_report(screen, "The whole storm")
+
+  game.press(left.repeat(3))
+  expect has_line(game.screen(), "Last try: 63.4 L, 113.9 hours, 30 complaints.")
+  expect game.screen().contains("The day before: ") and game.screen().contains("Forecast: ")
+  expect_whole_report(game.screen(), "Thursday morning: day 3 of 5")
+  for day in [2, 1] {
+    game.press(left)
+    expect game.screen().contains("day {day} of 5") and not game.screen().contains("Last try")
+  }
+}
+
+fn expect_whole_report(screen: Str, title: Str) {
+  expect screen.contains("╭ {title} ") and screen.contains("╯") and not screen.contains("…")
+  expect has_line(screen, "enter go on   ← → other reports   l logbook   n start again   q quit")
+}
+
+test "the last try is the most recent one, after going back and after starting again" {
+  var game = balanced_from_wednesday()
+  game.press(left.repeat(3) + "l{right}bo" + "rl{up}{up}{right}bk")
+  expect game.screen().contains("Tuesday 07:00")
+  game.run_to_summary()
+  expect has_line(game.screen(), "Fuel burned 259.5 L   Uncomfortable hours 84.5   Complaints 5")
+  expect has_line(game.screen(), "Last try: 272.8 L, 226.7 hours, 40 complaints.")
+  game.press(left.repeat(3))
+  expect has_line(game.screen(), "Fuel burned 60.0 L   Uncomfortable hours 2.1   Complaints 0")
+  expect has_line(game.screen(), "Last try: 61.7 L, 79.6 hours, 23 complaints.")
+
+  game.press("nkl")
+  expect has_line(game.screen(), "Nothing is logged yet.")
+  game.run_to_summary()
+  expect has_line(game.screen(), "Fuel burned 246.1 L   Uncomfortable hours 9.6   Complaints 0")
+  expect has_line(game.screen(), "Last try: 259.5 L, 84.5 hours, 5 complaints.")
+  game.press("l")
+  expect game.starred_columns().is_empty()
+}
+
+test "a day or a storm that's abandoned a step before its end replaces nothing" {
+  var game = summary_after(Controls {})
+  last_day = figures_of(game.app.dorm.reports[4])
+  game.press("\r]]l{left}bk")
+  game.run_to(1199)
+  game.press("l{left}bo")
+  game.run_to_summary()
+  expect has_line(game.screen(), "Last try: 299.7 L, 422.5 hours, 74 complaints.")
+  game.press(left)
+  expect has_line(game.screen(), "Last try: {last_day}")
 }

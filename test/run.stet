@@ -1,6 +1,7 @@
 // Types into the built program, PROGRAM, on a terminal of its own, and checks what it draws.
 //
-// It plays as far as the first morning's report. Whole screens are tested with a ui.Session.
+// It plays as far as the first morning's report, goes back in the logbook and finishes the day
+// again. Whole screens are tested with a ui.Session.
 import exec
 import net
 import settings
@@ -36,6 +37,12 @@ fn main() {
   wait_for(terminal, edit screen, "pump 3/5")
   terminal.add("f ".bytes)
   wait_for(terminal, edit screen, "Fuel burned")
+  terminal.add("l".bytes)
+  wait_for(terminal, edit screen, "Tuesday 05:00: ")
+  terminal.add("b".bytes)
+  wait_for(terminal, edit screen, "Everything later is discarded.")
+  terminal.add("k ".bytes)
+  wait_for(terminal, edit screen, "Last try: ")
   terminal.add("q".bytes)
 
   // Read to the end, since it can't end while the terminal's buffer is full.
