@@ -38,6 +38,8 @@ pub type App {
   pub readonly logbook: Logbook = Logbook.new(),
   pub readonly tries: Tries = Tries.new(),
 }
+  // A day's columns add up to its report, however often the caretaker has gone back.
+  claim logbook.are_log_of(@logbook.columns, @dorm)
 
 pub fn App.new() -> App { App { dorm: Dorm.new() } }
 

@@ -97,7 +97,7 @@ fn Dorm.conditions(self) -> Conditions {
   Conditions { weather: weather.at(@now), fire: @fire(), rooms }
 }
 
-spec fn one_if(happened: Bool) -> Int {
+pub spec fn one_if(happened: Bool) -> Int {
   if happened { 1 } else { 0 }
 }
 

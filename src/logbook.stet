@@ -1,4 +1,6 @@
 // The storm so far, in columns of two hours.
+part proofs/logbook
+
 import ./clock
 import ./degrees { Reading }
 import ./dorm { Controls, Dorm }
@@ -23,13 +25,74 @@ pub type Column {
   pub readonly has_change: Bool = false,
   latest_controls: Controls,
 }
+  // A room's cell is outside the comfortable range just when it had uncomfortable time.
+  claim every room in 0..room_count {
+    record = @records.rooms[room]
+    record.cold_ticks >= 0
+      and record.hot_ticks >= 0
+      and (180 <= @extremes[room] <= 240) == (record.cold_ticks + record.hot_ticks == 0)
+  }
 
 pub type Logbook { pub readonly columns: List<Column> = [] }
+  // Each column starts where the ones before it leave off.
+  claim every position, column in @columns {
+    column.start.now == 20 * position and are_log_of(@columns[..position], column.start.value)
+  }
+
+spec fn add_up_to(columns: [Column], day: Ledger) -> Bool {
+  day.burner_oil == columns.sum(column => column.records.burner_oil)
+    and day.pump_oil == columns.sum(column => column.records.pump_oil)
+    and every room in 0..room_count {
+      record = day.rooms[room]
+      record.cold_ticks == columns.sum(column => column.records.rooms[room].cold_ticks)
+        and record.hot_ticks == columns.sum(column => column.records.rooms[room].hot_ticks)
+        and record.complaints == columns.sum(column => column.records.rooms[room].complaints)
+    }
+}
+
+// There's a column for each two hours that have begun. Each day's twelve add up to its report, and
+// the rest to the day so far.
+pub spec fn are_log_of(columns: [Column], building: Dorm) -> Bool {
+  columns.size == (building.now + 19) / 20
+    and add_up_to(columns[12 * building.reports.size..], building.today)
+    and every day, report in building.reports {
+      add_up_to(columns[12 * day..12 * day + 12], report)
+    }
+}
+
+// Whether `next` is `records` with the tick from `before` to `after` added.
+spec fn has_tick_added(records: Ledger, next: Ledger, before: Dorm, after: Dorm) -> Bool {
+  next.burner_oil - records.burner_oil
+      == after.whole_storm.burner_oil - before.whole_storm.burner_oil
+    and next.pump_oil - records.pump_oil == after.whole_storm.pump_oil - before.whole_storm.pump_oil
+    and every room in 0..room_count {
+      reading = degrees.reading(before.temperatures.rooms[room])
+      (was, now) = (records.rooms[room], next.rooms[room])
+      now.cold_ticks - was.cold_ticks == dorm.one_if(reading < 180)
+        and now.hot_ticks - was.hot_ticks == dorm.one_if(reading > 240)
+        and now.complaints - was.complaints == dorm.one_if(after.residents[room].is_complaining)
+    }
+}
+
+pub spec fn is_tick(before: Dorm, after: Dorm) -> Bool {
+  after.now == before.now + 1
+    and if after.now % 240 == 0 {
+      after.reports[..before.reports.size] == before.reports
+        and after.today == Ledger.new()
+        and has_tick_added(before.today, after.reports[before.reports.size], before, after)
+    } else {
+      after.reports == before.reports and has_tick_added(before.today, after.today, before, after)
+    }
+}
 
 pub fn Logbook.new() -> Logbook { Logbook {} }
 
 // Writes down the tick that took the building from `before` to `after`.
 pub fn Logbook.note_tick(edit self, before: Dorm, after: Dorm) {
+  proved require are_log_of(@columns, before), is_tick(before, after)
+
+  claim are_log_of(@columns, after)
+
   if before.now % ticks_per_column == 0 {
     // The storm's first tick has none before it to differ from.
     latest_controls = @columns.last()?.latest_controls else before.controls
@@ -37,16 +100,24 @@ pub fn Logbook.note_tick(edit self, before: Dorm, after: Dorm) {
   }
 
   @columns[@columns.size - 1].note_tick(before, after)
+  proof tick_keeps_the_log(old @columns, @columns, before, after)
 }
 
 // Discards this column and all later ones, and returns the building as that column began.
 pub fn Logbook.go_back(edit self, column: Size) -> Dorm {
+  claim identical(result, (old @columns)[column].start.value)
+  claim identical(@columns[..], (old @columns)[..column])
+  claim are_log_of(@columns, result)
+
   start = @columns[column].start
   @columns.truncate(column)
   start.value
 }
 
 fn Column.note_tick(edit self, before: Dorm, after: Dorm) {
+  claim has_tick_added(old @records, @records, before, after)
+  claim identical(@start, old @start)
+
   if before.controls != @latest_controls { @has_change = true }
   @latest_controls = before.controls
   @records.note_oil(
@@ -63,6 +134,12 @@ fn Column.note_tick(edit self, before: Dorm, after: Dorm) {
 
 // The colder wins a tie.
 fn farther_from_ideal(one: Reading, other: Reading) -> Reading {
+  claim result == one or result == other
+  claim every reading in [one, other] {
+    (reading - 210).abs() < (result - 210).abs()
+      or (reading - 210).abs() == (result - 210).abs() and result <= reading
+  }
+
   (colder, warmer) = (min(one, other), max(one, other))
   if warmer - ideal > ideal - colder { warmer } else { colder }
 }
