@@ -50,6 +50,15 @@ pub fn App.restart(edit self, controls: Controls) {
 
 // Takes up the storm again from the start of this column of the logbook, with these controls.
 pub fn App.go_back(edit self, column: Size, controls: Controls) {
+  // The building is as that column began, and nothing from before then is lost or changed.
+  claim @dorm.now == 20 * column and @dorm.controls == controls
+  claim @dorm.is_same_but_for_controls((old @logbook).columns[column].start.value)
+  claim identical(@logbook.columns[..], (old @logbook).columns[..column])
+  claim @news == (old @news).filter(item => item.at < 20 * column)
+
+  claim @page is none and @is_paused
+  claim @pace == old @pace and @selected() == (old self).selected() and @tries == old @tries
+
   @dorm = @logbook.go_back(column)
   @dorm.controls = controls
   now = @dorm.now
@@ -104,6 +113,16 @@ pub fn App.tick(edit self) {
 
   // The controls stay as the caretaker left them, even in the morning.
   claim @dorm.controls == old @dorm.controls
+
+  // A column that's complete is never rewritten, and each one keeps the building as it began.
+  spec newest = (old @dorm).now / 20
+  claim identical(@logbook.columns[..newest], (old @logbook).columns[..newest])
+  claim if newest < @logbook.columns.size {
+    identical(
+      @logbook.columns[newest].start.value,
+      if old @dorm.now % 20 == 0 { old @dorm } else { (old @logbook).columns[newest].start.value },
+    )
+  }
 
   if not @is_running() { return }
   before = @dorm

@@ -55,6 +55,10 @@ pub fn Dorm.new(controls: Controls = Controls {}) -> Dorm {
   Dorm { controls, temperatures: Temperatures { rooms, hall: 21.0, water: 60.0 } }
 }
 
+pub spec fn Dorm.is_same_but_for_controls(self, other: Dorm) -> Bool {
+  identical(self, Dorm { ..other, controls: @controls })
+}
+
 pub fn Dorm.is_over(self) -> Bool { @now == storm_ticks }
 
 pub fn Dorm.reading(self, place: Place) -> Reading {

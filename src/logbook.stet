@@ -93,6 +93,14 @@ pub fn Logbook.note_tick(edit self, before: Dorm, after: Dorm) {
 
   claim are_log_of(@columns, after)
 
+  // The tick goes in the newest column, and the others are left as they were.
+  spec newest = before.now / 20
+  claim identical(@columns[..newest], (old @columns)[..newest])
+  claim identical(
+    @columns[newest].start.value,
+    if before.now % 20 == 0 { before } else { (old @columns)[newest].start.value },
+  )
+
   if before.now % ticks_per_column == 0 {
     // The storm's first tick has none before it to differ from.
     latest_controls = @columns.last()?.latest_controls else before.controls
