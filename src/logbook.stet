@@ -60,31 +60,6 @@ pub spec fn are_log_of(columns: [Column], building: Dorm) -> Bool {
     }
 }
 
-// Whether `next` is `records` with the tick from `before` to `after` added.
-spec fn has_tick_added(records: Ledger, next: Ledger, before: Dorm, after: Dorm) -> Bool {
-  next.burner_oil - records.burner_oil
-      == after.whole_storm.burner_oil - before.whole_storm.burner_oil
-    and next.pump_oil - records.pump_oil == after.whole_storm.pump_oil - before.whole_storm.pump_oil
-    and every room in 0..room_count {
-      reading = degrees.reading(before.temperatures.rooms[room])
-      (was, now) = (records.rooms[room], next.rooms[room])
-      now.cold_ticks - was.cold_ticks == dorm.one_if(reading < 180)
-        and now.hot_ticks - was.hot_ticks == dorm.one_if(reading > 240)
-        and now.complaints - was.complaints == dorm.one_if(after.residents[room].is_complaining)
-    }
-}
-
-pub spec fn is_tick(before: Dorm, after: Dorm) -> Bool {
-  after.now == before.now + 1
-    and if after.now % 240 == 0 {
-      after.reports[..before.reports.size] == before.reports
-        and after.today == Ledger.new()
-        and has_tick_added(before.today, after.reports[before.reports.size], before, after)
-    } else {
-      after.reports == before.reports and has_tick_added(before.today, after.today, before, after)
-    }
-}
-
 pub fn Logbook.new() -> Logbook { Logbook {} }
 
 // Writes down the tick that took the building from `before` to `after`.
