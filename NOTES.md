@@ -1,7 +1,7 @@
 # Notes
 
 ## Open questions about the spec
-None.
+- Should a cell have `o` for a window that's shut in its column's first step? The plan still shows it open at that column's starting time, but a report's "Window open" doesn't count that step. The logbook goes by the reports, so it has no `o`.
 
 ## Rules that must always hold
 1. A resident reacts only to the temperature of their own room. Nobody complains in a comfortable room, or leaves a window open in a cold one.
@@ -31,7 +31,6 @@ None.
 - The summary's worst room has the most hours cold and hot together, and a tie goes to the lower number. It was "too cold" if its cold hours are at least its hot hours, and the line gives the hours of that one kind.
 - That line ends by the room's valve as it stands now, even if it was turned after the storm. A cold room gets "Try opening its valve.", or at 9 "Try turning down the warmer rooms." A hot one gets "Try turning its valve down.", or at 0 "Its valve is now shut."
 - A column of the logbook exists once its first step is played, and covers its steps so far. Its cells go by the temperatures as each step begins, and the colder wins a tie for farthest from 21.0°.
-- A cell's `o` goes by the same steps as a report's "Window open". So a window that's shut as a column's first step begins doesn't count in that column.
 - A heading has `*` if one of its steps ran with other controls than the step before, so a change that's undone before the next step leaves none. The storm's first step never gives one.
 - The logbook opens at its newest column, or from a morning report at that day's last, and closes to where it was opened. Up and down go as far as they can when there are fewer than twelve columns that way.
 - Going back discards the selected column too, and leaves the game paused on the floor plan, with the same pace and selected place. At 07:00, the report on the day just ended stays, and doesn't open again.

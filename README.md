@@ -35,7 +35,9 @@ You can go back to the start of any column, even after the storm, and everything
 - **Heat.** Each tick's new temperatures are the heat model's answer for that same fire, those same flows, the residents' windows and doors, and the weather at that time. Of the model itself, just two formulas are proved: the radiator's gives no heat with no flow, and the burner's gives water between 0° and 100° from 75% to 100% of the heat in the oil. That the model applies them faithfully is only tested, as is the rest of it.
 - **Complaints.** The total is exactly the sum of the room-by-room records, for each day and for the whole storm. Each complaint is recorded once, against its own room.
 - **Hours and fuel.** Each tick below 18°, above 24° or with the window open is recorded once, against its own room. The pump's oil is charged for the speed that it's running at, and a faster pump costs more.
-- **Reports.** There's one for each 24 hours, which holds just what happened in them and is never rewritten. The days add up to the whole storm, in oil and in each room's hours and complaints.
+- **Reports.** There's one for each 24 hours, which holds just what happened in them. No tick rewrites one. The days add up to the whole storm, in oil and in each room's hours and complaints.
+- **The logbook.** There's a column for each two hours that have begun. A day's columns add up to its report, or to the day so far, in oil and in each room's hours and complaints, however often you've gone back. A cell's temperature is outside 18° to 24° just when that room had uncomfortable time in that column. No tick rewrites a column that's complete. Opening the logbook, moving in it, being offered to go back and closing it change nothing but the page.
+- **Going back.** The building, its residents and its records are exactly as they were when that column began, apart from the controls. The columns and news from before then are kept as they are, and the rest go. The game is paused on the floor plan, with the same pace, selected place and last tries.
 - **Advice.** From a storm's records, the room that's chosen has the most uncomfortable hours, with the lower number in a tie, and there's none if nobody was uncomfortable. The hours are that room's own, of its greater trouble. The remedy never opens that room's valve if it's wide open, and never turns it down if it's shut or the room was too cold. Putting that into words on the summary is only tested.
 - **The clock.** A tick does nothing to the building while the game is paused or a page is open. Otherwise the storm moves on, and each morning pauses the game and brings up the report on the day that has just ended. No tick moves a valve, the pump or the thermostat.
 - **Colors.** The color for a temperature is blue below 18°, green from 18° to 22°, green or yellow from there to 24°, and orange or red above that.
@@ -49,10 +51,13 @@ The proofs stop at the game's state and at the choice of a color or a remedy. Th
 - When a resident shuts the window, props or closes the door, and how a comfortable spell puts a complaint off.
 - With the controls as they start, open windows make the far rooms colder. No fixed choice of pump speed and thermostat can do the valves' job, and an attentive caretaker can keep everyone comfortable.
 - That a room from 18.0° to 19.9° is a different green from one at 21°. That it still is on a terminal with only 16 colors, where cold rooms are still blue and hot ones red.
-- The keys, the news and all that's on the screen. That includes that each room is drawn with its own color, valve, flow, window and door, that its flow bar stands out in every color, that each report prints its own day and the one before, and that its printed totals are the sums of its printed rows.
+- That a cell has the farthest temperature of all its column's ticks, and when there's an `o` or a `*`. Only the choice between two temperatures is proved.
+- That after going back, the storm, its logbook and its news go on just as in a game that went straight through.
+- Which finish of a day or of the storm is the last try.
+- The keys, the news and all that's on the screen. That includes that each room is drawn with its own color, valve, flow, window and door, that its flow bar stands out in every color, that each report prints its own day and the one before, and that its printed totals are the sums of its printed rows. It also includes each cell of the logbook and its color, which column the arrows select, and which controls `k` and `o` take.
 
 ## What's checked as it runs
 Overflow, indexes, that each temperature is a finite number, and that the building isn't ticked past the storm's end. The proofs are about ticks that pass those checks.
 
 ## The code
-src/dorm.stet runs the building a tick at a time, from the rules in pipes, boiler, heat, resident, weather and ledger. src/advice.stet chooses the closing advice. src/app.stet holds the state of the interface, and src/view.stet and the other views draw it. The valves' proofs are in src/proofs/, and some of their numbers have to follow if the constants in src/pipes.stet change.
+src/dorm.stet runs the building a tick at a time, from the rules in pipes, boiler, heat, resident, weather and ledger. src/advice.stet chooses the closing advice. src/logbook.stet keeps the columns, each with the building as it began, and src/tries.stet keeps the last tries. src/app.stet holds the state of the interface, and src/view.stet and the other views draw it. The valves' and the logbook's proofs are in src/proofs/, and some of the valves' numbers have to follow if the constants in src/pipes.stet change.
