@@ -1,7 +1,7 @@
 # Notes
 
 ## Open questions about the spec
-- Should a cell have `o` for a window that's shut in its column's first step? The plan still shows it open at that column's starting time, but a report's "Window open" doesn't count that step. The logbook goes by the reports, so it has no `o`.
+None.
 
 ## Rules that must always hold
 1. A resident reacts only to the temperature of their own room. Nobody complains in a comfortable room, or leaves a window open in a cold one.
@@ -15,6 +15,7 @@
 9. A day's columns in the logbook add up to its report's hours, complaints and oil, before rounding. A cell has an uncomfortable color just when that room had uncomfortable time in it.
 10. After going back, the storm runs exactly as if the discarded hours had never been played. Nothing earlier is rewritten, lost or counted twice.
 11. Reading the logbook changes nothing in the storm.
+12. The days' losses to the relief valve add up to the storm's, before rounding to tenths, and no day loses more than its burner burned. Counting them changes nothing in the storm, and no other figure.
 
 ## Other rules that a player would notice
 - The storm is the same every time, so attempts can be compared. The wind goes from north to east to south, and the rooms that face it lose more heat. The two end rooms have an extra outside wall.
@@ -28,6 +29,9 @@
 - A resident complains after two to six hours of discomfort, depending on who they are, and then starts counting again. Comfortable time winds the count back.
 - The burner turns down steadily between 20° and 22° at the thermostat. Hotter water wastes more of its oil, and at 95° the relief valve opens.
 - The fuel in a report includes what the pump's generator burns.
+- The relief valve's loss is the heat that it threw away, as oil at 10 kWh to the liter, without what went up the chimney. Each step's loss is rounded to the nearest milliliter, and those are added up.
+- The relief valve's line is just under the pump's in a report, and just above the verdict in the summary. It's left out where it would say 0.0 L, but that oil still counts toward the storm's.
+- A page with both that line and "Last try" has no blank row above its keys, so that the fullest ones fit.
 - The summary's worst room has the most hours cold and hot together, and a tie goes to the lower number. It was "too cold" if its cold hours are at least its hot hours, and the line gives the hours of that one kind.
 - That line ends by the room's valve as it stands now, even if it was turned after the storm. A cold room gets "Try opening its valve.", or at 9 "Try turning down the warmer rooms." A hot one gets "Try turning its valve down.", or at 0 "Its valve is now shut."
 - A column of the logbook exists once its first step is played, and covers its steps so far. Its cells go by the temperatures as each step begins, and the colder wins a tie for farthest from 21.0°.
@@ -46,3 +50,4 @@
 - The boiler has no cut-out for hot water. If the water nears boiling, a relief valve throws the extra heat away, and the oil is still burned.
 - The thermostat's setting is fixed. Uncomfortable hours are counted for each room and added up, so one hour with three cold rooms is three hours.
 - "Try turning down the warmer rooms." stays, even if their valves are shut.
+- The logbook's `o` goes by the reports. A window that's shut in a column's first step gives none, though the plan still shows it open at that column's starting time.
