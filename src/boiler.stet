@@ -44,7 +44,13 @@ pub proof fn a_faster_pump_burns_more(slow: PumpSpeed, fast: PumpSpeed) {
   claim 0 < pump_oil(slow) < pump_oil(fast)
 }
 
+// That's 10 kWh to the liter.
 const joules_per_milliliter = 36_000.0
+
+// The oil that holds this much heat, to the nearest milliliter.
+pub fn oil_holding(joules: F64) -> Int {
+  (joules / joules_per_milliliter).round().to_int() else panic("heat is a finite number")
+}
 
 // The heat that reaches the water. The hotter that is, the more goes up the chimney.
 pub fn watts_into_water(fire: Fire, water_celsius: F64) -> F64 {
@@ -61,3 +67,5 @@ expect fire_for(219) == 5 and fire_for(220) == 0 and fire_for(300) == 0
 expect watts_into_water(0, 60.0) == 0.0 and watts_into_water(100, 90.0).round() == 20_800.0
 expect burner_oil(5) == 13 and burner_oil(50) == 130 and burner_oil(100) == 260
 expect watts_into_water(50, 40.0) > watts_into_water(50, 41.0)
+expect oil_holding(0.0) == 0 and oil_holding(10.0 * 3_600_000.0) == 1000
+expect oil_holding(17_999.0) == 0 and oil_holding(18_000.0) == 1 and oil_holding(53_999.0) == 1

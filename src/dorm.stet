@@ -123,7 +123,7 @@ pub fn Dorm.tick(edit self) {
   // The heat comes from that same fire, and is carried by the flows that the valves and pump give.
   claim any conditions: Conditions {
     (old self).is_heated_by(conditions, @residents)
-      and identical(@temperatures, (old @temperatures).after_tick(conditions))
+      and identical(@temperatures, (old @temperatures).after_tick(conditions).temperatures)
   }
 
   // The pump's oil is for the speed that it's running at.
@@ -155,7 +155,7 @@ pub fn Dorm.tick(edit self) {
 
   @burn_oil()
   for room in 0..room_count { @let_resident_react(room) }
-  @temperatures = @temperatures.after_tick(@conditions())
+  @temperatures = @temperatures.after_tick(@conditions()).temperatures
   @now += 1
   if @now % ticks_per_day == 0 { @reports.push(replace(edit @today, Ledger.new())) }
 }

@@ -31,7 +31,7 @@ fn nailed_shut_at(now: Tick, controls: Controls) -> Dorm {
   while dorm.now < now {
     var conditions = dorm.conditions()
     for edit room in conditions.rooms { room.is_window_open = false }
-    next = dorm.temperatures.after_tick(conditions)
+    next = dorm.temperatures.after_tick(conditions).temperatures
     dorm.tick()
     dorm.temperatures = next
   }

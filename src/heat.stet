@@ -33,6 +33,9 @@ pub data RoomConditions {
 
 pub data Conditions { weather: Weather, fire: Fire, rooms: [RoomConditions; room_count] }
 
+// Where a tick leaves the temperatures, and the heat that the relief valve threw away during it.
+pub data Outcome { temperatures: Temperatures, vented_joules: F64 }
+
 // The heat that a room's radiator is giving. A trickle of water cools before it has crossed the
 // radiator, while past a point more flow adds almost nothing.
 pub fn Temperatures.radiator_watts(self, room: Room, flow: Int) -> F64 {
@@ -61,7 +64,7 @@ fn door_conductance(is_propped: Bool) -> F64 {
   if is_propped { 40.0 } else { 12.0 }
 }
 
-pub fn Temperatures.after_tick(self, conditions: Conditions) -> Temperatures {
+pub fn Temperatures.after_tick(self, conditions: Conditions) -> Outcome {
   weather = conditions.weather
   from_pipes = bare_pipe_conductance * (@water - @hall)
 
@@ -90,10 +93,15 @@ pub fn Temperatures.after_tick(self, conditions: Conditions) -> Temperatures {
     next_rooms[room] = warmed(@rooms[room], watts, room_capacity)
   }
 
-  Temperatures {
-    rooms: next_rooms,
-    hall: warmed(@hall, hall, hall_capacity),
-    water: min(warmed(@water, water, water_capacity), relief_celsius),
+  unvented = warmed(@water, water, water_capacity)
+  next_water = min(unvented, relief_celsius)
+  Outcome {
+    temperatures: Temperatures {
+      rooms: next_rooms,
+      hall: warmed(@hall, hall, hall_capacity),
+      water: next_water,
+    },
+    vented_joules: (unvented - next_water) * water_capacity,
   }
 }
 

@@ -25,7 +25,9 @@ fn Case.conditions(self) -> Conditions {
   Conditions { weather: weather.at(@now), fire: @fire, rooms }
 }
 
-fn Case.after_tick(self) -> Temperatures { @temperatures().after_tick(@conditions()) }
+fn Case.outcome(self) -> Outcome { @temperatures().after_tick(@conditions()) }
+
+fn Case.after_tick(self) -> Temperatures { @outcome().temperatures }
 
 fn Temperatures.joules(self) -> F64 {
   @rooms.sum() * room_capacity + @hall * hall_capacity + @water * water_capacity
@@ -50,6 +52,13 @@ test "the building gains what's put in, less what goes outdoors" (case: Case) {
   vented = watts * 360.0 - (after.joules() - before.joules())
   expect vented > -0.01
   expect vented < 0.01 or after.water == relief_celsius
+  expect (case.outcome().vented_joules - vented).abs() < 0.01
+}
+
+test "the relief valve never throws away more oil than the burner burns" (case: Case) {
+  // Most cases are too cool to vent, so each is also tried with the water near the valve's limit.
+  hot = Case { ..case, water: each(case.water, 92, 95) }
+  expect 0 <= boiler.oil_holding(hot.outcome().vented_joules) <= boiler.burner_oil(hot.fire)
 }
 
 // How many more watts each part gets in this case than in the other, whose temperatures are the
@@ -158,6 +167,19 @@ test "the relief valve holds the water below boiling" {
   var case = Case { ..mild_case(0), water: 95, fire: 100 }
   for edit room in case.rooms { room.flow = 0 }
   expect case.after_tick().water == 95.0
+}
+
+test "the relief valve throws away just the heat that would take the water past 95°" {
+  // Of the oil's 26 kW, the chimney takes about a fifth, and the pipes lose 30 W for each degree.
+  (water, joules) = each(
+    (95, (26_000.0 * 0.79 - 30.0 * 80.0) * 360.0),
+    (90, (26_000.0 * 0.80 - 30.0 * 75.0) * 360.0 - 5.0 * 1_200_000.0),
+    (89, 0.0),
+  )
+
+  var case = Case { ..mild_case(0), water, fire: 100 }
+  for edit room in case.rooms { room.flow = 0 }
+  expect (case.outcome().vented_joules - joules).abs() < 0.01
 }
 
 test "more flow gives more heat, but less and less" {
