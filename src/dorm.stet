@@ -45,6 +45,7 @@ pub type Dorm {
   // Nor is any oil.
   claim @whole_storm.burner_oil == @reports.sum(day => day.burner_oil) + @today.burner_oil
   claim @whole_storm.pump_oil == @reports.sum(day => day.pump_oil) + @today.pump_oil
+  claim @whole_storm.vented_oil == @reports.sum(day => day.vented_oil) + @today.vented_oil
   // There's a report for each 24 hours that have passed.
   claim @reports.size == @now / 240
 
@@ -121,9 +122,13 @@ pub fn Dorm.tick(edit self) {
     == boiler.burner_oil(boiler.fire_for(degrees.reading((old self).at_thermostat())))
 
   // The heat comes from that same fire, and is carried by the flows that the valves and pump give.
+  // What the relief valve throws away of it is written down once, as oil.
   claim any conditions: Conditions {
+    outcome = (old @temperatures).after_tick(conditions)
     (old self).is_heated_by(conditions, @residents)
-      and identical(@temperatures, (old @temperatures).after_tick(conditions).temperatures)
+      and identical(@temperatures, outcome.temperatures)
+      and @whole_storm.vented_oil - (old @whole_storm).vented_oil
+        == boiler.oil_holding(outcome.vented_joules)
   }
 
   // The pump's oil is for the speed that it's running at.
@@ -153,18 +158,19 @@ pub fn Dorm.tick(edit self) {
   // Only the caretaker touches the controls.
   claim @controls == old @controls
 
-  @burn_oil()
   for room in 0..room_count { @let_resident_react(room) }
-  @temperatures = @temperatures.after_tick(@conditions()).temperatures
+  outcome = @temperatures.after_tick(@conditions())
+  @burn_oil(vented: boiler.oil_holding(outcome.vented_joules))
+  @temperatures = outcome.temperatures
   @now += 1
   if @now % ticks_per_day == 0 { @reports.push(replace(edit @today, Ledger.new())) }
 }
 
-fn Dorm.burn_oil(edit self) {
+fn Dorm.burn_oil(edit self, vented: Int) {
   burner = boiler.burner_oil(@fire())
   pump = boiler.pump_oil(@controls.pump)
-  @today.note_oil(burner, pump)
-  @whole_storm.note_oil(burner, pump)
+  @today.note_oil(burner, pump, vented)
+  @whole_storm.note_oil(burner, pump, vented)
 }
 
 fn Dorm.let_resident_react(edit self, room: Room) {

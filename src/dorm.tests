@@ -123,6 +123,53 @@ test "a change of speed is charged from the next tick" {
   expect dorm.today.pump_oil == 10 * 1 + 62
 }
 
+test "each day's loss to the relief valve is kept to the milliliter, and counts toward the storm's" {
+  dorm = dorm_at(storm_ticks, Controls { valves: [1; room_count], thermostat: :room(4) })
+  expect dorm.reports.map(day => day.vented_oil) == [0, 39, 141, 0, 0]
+  expect dorm.whole_storm.vented_oil == 180
+}
+
+// A tick's loss in milliliters, from the water's side: what the fire gave it, less what it gave the
+// hall and the rooms, and what it kept.
+fn loss_between(before: Dorm, after: Dorm) -> F64 {
+  was = before.temperatures
+  var watts = boiler.watts_into_water(before.fire(), was.water) - 30.0 * (was.water - was.hall)
+  for room in 0..room_count {
+    watts -= was.radiator_watts(room, before.controls.flow(room))
+  }
+
+  kilowatt_hours = watts / 10_000.0 - (after.temperatures.water - was.water) / 3.0
+  kilowatt_hours / 10.0 * 1000.0
+}
+
+test "whatever the caretaker does, the losses are the heat that the water couldn't pass on" (
+  shifts: [Controls; 4],
+  shut_shift: u8,
+) {
+  set_time_limit(120s)
+  var dorm = Dorm.new(), losses = [0; 5]
+  while not dorm.is_over() {
+    // One shift has the valves shut or nearly so, since few settings vent by chance.
+    shift = dorm.now * shifts.size / storm_ticks
+    dorm.controls = shifts[shift]
+    if shift == shut_shift % 4 {
+      for edit valve in dorm.controls.valves { valve %= 2 }
+    }
+
+    before = dorm
+    dorm.tick()
+    loss = loss_between(before, dorm).round().to_int() else panic("it's finite")
+    expect loss == 0 or dorm.temperatures.water == 95.0
+    losses[before.now / 240] += loss
+  }
+
+  for day, report in dorm.reports {
+    expect report.vented_oil == losses[day] and report.vented_oil <= report.burner_oil
+  }
+
+  expect dorm.whole_storm.vented_oil == losses.sum()
+}
+
 test "there's a report each morning, and a fresh page after it" {
   expect dorm_at(239, Controls {}).reports.is_empty()
   morning = dorm_at(240, Controls {})

@@ -18,9 +18,13 @@ pub type Ledger {
   pub readonly complaints: Int = 0,
   pub readonly burner_oil: Int = 0,
   pub readonly pump_oil: Int = 0,
+  // The part of the burner's oil whose heat the relief valve threw away.
+  pub readonly vented_oil: Int = 0,
 }
   // The complaint total is exactly the sum of the room-by-room records.
   claim @complaints == @rooms.sum(record => record.complaints)
+  // No more is thrown away than the burner burned.
+  claim 0 <= @vented_oil <= @burner_oil
 
 pub fn Ledger.new() -> Ledger { Ledger {} }
 
@@ -39,9 +43,12 @@ pub fn Ledger.note_room(edit self, room: Room, comfort: Comfort, resident: Resid
   }
 }
 
-pub fn Ledger.note_oil(edit self, burner: Int, pump: Int) {
+pub fn Ledger.note_oil(edit self, burner: Int, pump: Int, vented: Int) {
+  require 0 <= vented <= burner
+
   @burner_oil += burner
   @pump_oil += pump
+  @vented_oil += vented
 }
 
 pub fn Ledger.oil(self) -> Int { @burner_oil + @pump_oil }
@@ -79,11 +86,12 @@ test "each tick goes in its own room's record, and in the total" {
   expect ledger.total().uncomfortable_ticks() == 3
 }
 
-test "the burner's oil and the pump's add up" {
+test "the burner's oil and the pump's add up, and what was vented isn't added again" {
   var ledger = Ledger.new()
-  ledger.note_oil(300, 13)
-  ledger.note_oil(150, 4)
+  ledger.note_oil(300, 13, vented: 20)
+  ledger.note_oil(150, 4, vented: 5)
   expect ledger.burner_oil == 450 and ledger.pump_oil == 17 and ledger.oil() == 467
+  expect ledger.vented_oil == 25
 }
 
 expect liters_text(0) == "0.0 L" and liters_text(960) == "1.0 L"

@@ -106,6 +106,7 @@ fn Column.note_tick(edit self, before: Dorm, after: Dorm) {
   @records.note_oil(
     after.whole_storm.burner_oil - before.whole_storm.burner_oil,
     after.whole_storm.pump_oil - before.whole_storm.pump_oil,
+    after.whole_storm.vented_oil - before.whole_storm.vented_oil,
   )
 
   for room in 0..room_count {

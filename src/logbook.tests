@@ -101,6 +101,7 @@ test "a day's columns add up to its report, or to the day so far" (shifts: [Shif
   days = storm.dorm.reports + [storm.dorm.today]
   for day, columns in storm.logbook.columns.chunks(12).list() {
     expect columns.sum(column => column.records.oil()) == days[day].oil()
+    expect columns.sum(column => column.records.vented_oil) == days[day].vented_oil
     expect columns.sum(column => column.records.complaints) == days[day].complaints
     expect columns.sum(column => column.records.total().uncomfortable_ticks())
       == days[day].total().uncomfortable_ticks()
