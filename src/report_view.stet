@@ -26,6 +26,7 @@ pub fn morning(building: Dorm, day: Size, last_try: Ledger?) {
   ui.label(headline(report), style: bold)
   last_try_line(last_try)
   ui.label("The pump's generator took {liters_text(report.pump_oil)} of that oil.")
+  relief_line(report)
   if day > 0 {
     ui.label("The day before: {figures(building.reports[day - 1])}")
   }
@@ -33,6 +34,8 @@ pub fn morning(building: Dorm, day: Size, last_try: Ledger?) {
   if weather.forecast((day + 1) * ticks_per_day) is some(forecast) {
     ui.label("Forecast: {forecast}")
   }
+
+  gap_above_keys(report, last_try)
 }
 
 pub fn summary(building: Dorm, last_try: Ledger?) {
@@ -42,10 +45,18 @@ pub fn summary(building: Dorm, last_try: Ledger?) {
   ui.label(headline(whole_storm), style: bold)
   last_try_line(last_try)
   ui.label("Left alone: {figures(untouched)}")
+  relief_line(whole_storm)
   ui.text(verdict(whole_storm.total().uncomfortable_ticks()), style: green)
   if advice.after_storm(whole_storm, building.controls.valves) is some(next_step) {
     ui.text(next_step.sentence(), style: green)
   }
+
+  gap_above_keys(whole_storm, last_try)
+}
+
+// With both a last try and the relief valve's line, the fullest pages have no row to spare.
+fn gap_above_keys(records: Ledger, last_try: Ledger?) {
+  if last_try is none or not has_relief_line(records) { ui.label("") }
 }
 
 fn headline(records: Ledger) -> Text {
@@ -55,6 +66,14 @@ fn headline(records: Ledger) -> Text {
 
 fn last_try_line(last_try: Ledger?) {
   if last_try is some(records) { ui.label("Last try: {figures(records)}") }
+}
+
+fn has_relief_line(records: Ledger) -> Bool { liters_text(records.vented_oil) != liters_text(0) }
+
+fn relief_line(records: Ledger) {
+  if not has_relief_line(records) { return }
+  liters = liters_text(records.vented_oil)
+  ui.label("The relief valve threw away {liters} of oil. Try more flow or less fire.")
 }
 
 fn figures(records: Ledger) -> Text {
@@ -104,6 +123,13 @@ fn record_row(title: Str, record: Record) -> Text {
 
 fn table_row(title: Str, cells: [Text]) -> Text {
   title.pad_end(12) + cells.map(cell => cell.pad_start(13)).join("")
+}
+
+test "a loss has a line from where it prints as 0.1 L" {
+  (vented, has_line) = each((0, false), (49, false), (50, true))
+  var records = Ledger.new()
+  records.note_oil(260, 4, vented)
+  expect has_relief_line(records) == has_line
 }
 
 test "the verdict follows the hours" {

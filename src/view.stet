@@ -165,7 +165,7 @@ const briefing = """
   """
 
 fn report_keys(edit app: App) {
-  ui.text("\nenter go on   ← → other reports   l logbook   n start again   q quit", style: faint)
+  ui.text("enter go on   ← → other reports   l logbook   n start again   q quit", style: faint)
   if ui.is_pressed(:left) { app.turn_page(-1) }
   if ui.is_pressed(:right) { app.turn_page(1) }
   if ui.is_pressed(:char('l')) { app.show_logbook() }

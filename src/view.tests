@@ -555,12 +555,16 @@ test "the advice follows a valve that's turned after the storm" {
 test "of two rooms that tie, the lower number is the worst, and the longest advice fits" {
   var game = summary_after(Controls { valves: [0; 12] })
   for room in ["111", "112"] { expect row_numbers(game.screen(), room)[..2] == [1195, 0] }
-  expect game.closing_lines()
-    == ["A hard week.", "Worst was 111, too cold for 119.5 hours. Try opening its valve."]
+  expect game.closing_lines() == [
+    relief_line("210.8"),
+    "A hard week.",
+    "Worst was 111, too cold for 119.5 hours. Try opening its valve.",
+  ]
   game.press("\r")
   game.set_valve(10, 9)
   game.press("r{right}")
   expect game.closing_lines() == [
+    relief_line("210.8"),
     "A hard week.",
     "Worst was 111, too cold for 119.5 hours. Try turning down the warmer rooms.",
   ]
@@ -615,7 +619,12 @@ test "after any storm, the advice agrees with the table, and can be followed wit
 
   rows = List.filled_by(12, room => row_numbers(screen, "{101 + room}"))
   hours = rows.map(row => row[0] + row[1])
-  lines = game.closing_lines()
+  var lines = game.closing_lines()
+  vented = game.app.dorm.whole_storm.vented_oil
+  if vented >= 50 {
+    expect lines.remove(0) == relief_line((F64(vented) / 1000.0).to_fixed(1))
+  }
+
   expect lines.size == if hours.sum() == 0 { 1 } else { 2 }
   [verdict, advice] = lines else return
   expect not verdict.contains("valve")
@@ -1050,4 +1059,118 @@ test "a day or a storm that's abandoned a step before its end replaces nothing" 
   expect has_line(game.screen(), "Last try: 299.7 L, 422.5 hours, 74 complaints.")
   game.press(left)
   expect has_line(game.screen(), "Last try: {last_day}")
+}
+
+fn relief_line(liters: Str) -> Text {
+  "The relief valve threw away {liters} L of oil. Try more flow or less fire."
+}
+
+// Leafs back from the summary, and returns the liters in the relief valve's line on each of the
+// five reports and then on the summary, with "-" for a page that has no such line.
+fn Game.losses(edit self) -> Text {
+  var losses = List<Text>()
+  for above in ["Left alone: "] + List.filled(5, "The pump's generator took ") {
+    screen = @screen()
+    lines = screen.lines().map(line => copy line.replace("│", "").trim())
+    row = lines.find_where(line => line.starts_with(above)) else panic("no line says {above}")
+    (liters, _) = lines[row + 1].trim_prefix("The relief valve threw away ").cut(' ')
+    has_loss = lines[row + 1] == relief_line(liters)
+    expect screen.count("relief") == if has_loss { 1 } else { 0 }
+    losses.insert(0, if has_loss { liters } else { "-" })
+    @press(left)
+  }
+
+  @press(right.repeat(5))
+  losses.join(" ")
+}
+
+test "a storm that's left alone throws nothing away" {
+  var game = summary_after(Controls {})
+  expect game.losses() == "- - - - - -"
+  expect has_line(game.screen(), "Fuel burned 299.7 L   Uncomfortable hours 422.5   Complaints 74")
+}
+
+const slow_pump = Controls { ..balanced, pump: 1 }
+
+test "a slow pump throws oil away on the coldest days" {
+  var game = summary_after(slow_pump)
+  expect game.losses() == "- 0.3 4.0 0.9 - 5.2"
+  expect has_line(game.screen(), "Fuel burned 237.9 L   Uncomfortable hours 195.4   Complaints 55")
+  game.press(left.repeat(3))
+  expect has_line(game.screen(), "Fuel burned 62.6 L   Uncomfortable hours 23.9   Complaints 6")
+}
+
+test "a faster pump ends the losses, and the earlier reports keep theirs" {
+  var game = Game.new()
+  game.app.restart(slow_pump)
+  for _ in 0..3 { game.run_to_morning() }
+  expect has_line(game.screen(), relief_line("4.0"))
+  game.press("\r]")
+  expect game.screen().contains("Thursday 07:00")
+  game.run_to_summary()
+  expect game.losses() == "- 0.3 4.0 - - 4.3"
+  expect has_line(game.screen(), "Fuel burned 237.3 L   Uncomfortable hours 49.0   Complaints 9")
+}
+
+test "with every valve shut, the storm's loss is added up before the days' are rounded" {
+  var game = summary_after(Controls { valves: [0; 12] })
+  expect game.losses() == "42.1 42.4 42.0 41.9 42.5 210.8"
+  expect has_line(
+    game.screen(),
+    "Fuel burned 316.8 L   Uncomfortable hours 1428.5   Complaints 424",
+  )
+  for _ in 0..5 {
+    game.press(left)
+    expect game.screen().contains("Fuel burned 63.4 L ")
+  }
+}
+
+test "a loss that's too small for a line still counts toward the storm's" {
+  var game = summary_after(Controls { valves: [1; 12], thermostat: :room(4) })
+  expect game.losses() == "- - 0.1 - - 0.2"
+}
+
+test "a second try that throws oil away still shows every line of every page" {
+  var game = summary_after(each(slow_pump, Controls { valves: [0; 12] }))
+  (losses, closing_lines) = (game.losses(), game.closing_lines())
+  game.press("nk")
+  game.run_to_summary()
+  expect game.losses() == losses and game.closing_lines() == closing_lines
+  expect_whole_report(game.screen(), "The whole storm")
+  expect_rows_to_add_up(game.screen(), game.app.dorm.whole_storm)
+  expect has_line(game.screen(), "Last try: {figures_of(game.app.dorm.whole_storm)}")
+
+  for day in reverse 0..5 {
+    game.press(left)
+    (screen, report) = (game.screen(), game.app.dorm.reports[day])
+    expect_whole_report(screen, report_view.morning_title(day))
+    expect_rows_to_add_up(screen, report)
+    expect has_line(screen, "Last try: {figures_of(report)}")
+    expect screen.contains("The day before: ") == (day > 0)
+    expect screen.contains("Forecast: ") == (day < 4)
+  }
+}
+
+test "a page loses the blank row above its keys only if it has both a loss and a last try" {
+  (controls, has_loss) = each((slow_pump, true), (balanced, false))
+  has_last_try = each(false, true)
+  var game = summary_after(controls)
+  if has_last_try {
+    game.press("nk")
+    game.run_to_summary()
+  }
+
+  game.press(each("", left.repeat(3)))
+  screen = game.screen()
+  lines = screen.lines().map(line => copy line.replace("│", "").trim())
+  keys = lines.find_where(line => line.starts_with("enter go on")) else panic("no keys")
+  expect lines[keys - 1].is_empty() == not (has_loss and has_last_try)
+}
+
+test "going back discards the losses of the discarded hours" {
+  var game = summary_after(slow_pump)
+  game.press("\r]l" + up.repeat(2) + right + "bk")
+  expect game.screen().contains("Thursday 07:00")
+  game.run_to_summary()
+  expect game.losses() == "- 0.3 4.0 - - 4.3"
 }
