@@ -159,15 +159,16 @@ pub fn Dorm.tick(edit self) {
   claim @controls == old @controls
 
   for room in 0..room_count { @let_resident_react(room) }
-  outcome = @temperatures.after_tick(@conditions())
-  @burn_oil(vented: boiler.oil_holding(outcome.vented_joules))
+  conditions = @conditions()
+  outcome = @temperatures.after_tick(conditions)
+  @burn_oil(conditions.fire, vented: boiler.oil_holding(outcome.vented_joules))
   @temperatures = outcome.temperatures
   @now += 1
   if @now % ticks_per_day == 0 { @reports.push(replace(edit @today, Ledger.new())) }
 }
 
-fn Dorm.burn_oil(edit self, vented: Int) {
-  burner = boiler.burner_oil(@fire())
+fn Dorm.burn_oil(edit self, fire: Fire, vented: Int) {
+  burner = boiler.burner_oil(fire)
   pump = boiler.pump_oil(@controls.pump)
   @today.note_oil(burner, pump, vented)
   @whole_storm.note_oil(burner, pump, vented)
