@@ -22,6 +22,8 @@ It needs a terminal of at least 80 by 24, and looks best with 256 colors. A stor
 
 Blue rooms are too cold, green and yellow ones are comfortable, and orange and red ones are too hot. Each room also shows its valve, and its flow in liters an hour, with a purple or pink bar. Each morning brings a report of fuel burned, uncomfortable hours and complaints. Left alone, the building burns 300 liters and has 422.5 uncomfortable hours. It can be done with none.
 
+With too little flow, the water reaches 95°, the plan shows "VENTING!" and a relief valve throws heat away. That day's report then has a line such as "The relief valve threw away 4.0 L of oil. Try more flow or less fire.", and the summary has one for the whole storm. That oil is already part of the fuel burned. The line is left out where it would say 0.0 L.
+
 If anyone was uncomfortable, the summary at the end names the worst room and suggests what to try. That's a rule of thumb about one room, and doesn't weigh the pump or the thermostat.
 
 The logbook shows a day at a time, with a row for each room and a column for each two hours. A cell has the room's temperature that was farthest from 21°, on the plan's color for it, with `!` if the resident complained, or else `o` if the window was open. A heading has `*` if the controls changed. Under the grid are the selected column's oil, hours and complaints, and the controls that it began with.
@@ -35,6 +37,7 @@ You can go back to the start of any column, even after the storm, and everything
 - **Heat.** Each tick's new temperatures are the heat model's answer for that same fire, those same flows, the residents' windows and doors, and the weather at that time. Of the model itself, just two formulas are proved: the radiator's gives no heat with no flow, and the burner's gives water between 0° and 100° from 75% to 100% of the heat in the oil. That the model applies them faithfully is only tested, as is the rest of it.
 - **Complaints.** The total is exactly the sum of the room-by-room records, for each day and for the whole storm. Each complaint is recorded once, against its own room.
 - **Hours and fuel.** Each tick below 18°, above 24° or with the window open is recorded once, against its own room. The pump's oil is charged for the speed that it's running at, and a faster pump costs more.
+- **The relief valve.** Each tick's loss is recorded once, and is the heat model's answer for that tick, as oil. The days' losses add up to the storm's, to the milliliter. That the model gives the right loss is only tested. That no day loses more than its burner burned rests on a check in every tick.
 - **Reports.** There's one for each 24 hours, which holds just what happened in them. No tick rewrites one. The days add up to the whole storm, in oil and in each room's hours and complaints.
 - **The logbook.** There's a column for each two hours that have begun. A day's columns add up to its report, or to the day so far, in oil and in each room's hours and complaints, however often you've gone back. A cell's temperature is outside 18° to 24° just when that room had uncomfortable time in that column. No tick rewrites a column that's complete. Opening the logbook, moving in it, being offered to go back and closing it change nothing but the page.
 - **Going back.** The building, its residents and its records are exactly as they were when that column began, apart from the controls. The columns and news from before then are kept as they are, and the rest go. The game is paused on the floor plan, with the same pace, selected place and last tries.
@@ -42,22 +45,23 @@ You can go back to the start of any column, even after the storm, and everything
 - **The clock.** A tick does nothing to the building while the game is paused or a page is open. Otherwise the storm moves on, and each morning pauses the game and brings up the report on the day that has just ended. No tick moves a valve, the pump or the thermostat.
 - **Colors.** The color for a temperature is blue below 18°, green from 18° to 22°, green or yellow from there to 24°, and orange or red above that.
 
-The proofs stop at the game's state and at the choice of a color or a remedy. They share with the code the rounding of a temperature to tenths, the weather, and the amounts of oil for each fire and pump speed.
+The proofs stop at the game's state and at the choice of a color or a remedy. They share with the code the rounding of a temperature to tenths, the weather, and the amounts of oil for each fire, pump speed and loss of heat.
 
 ## What's only tested
 - That rounding, the weather and those amounts of oil.
 - Turning a valve down gives its own radiator less. The pressures round the loop add up, near rooms get more than far ones when every valve is open, and a faster pump gives every open radiator more.
 - The building's heat is accounted for, to within rounding. The fire heats only the water, a flow carries heat only to its own room, and a window or a door acts only where it is. The water stays between 0° and 95°.
+- The relief valve's loss is just the heat that would take the water past 95°, without the chimney's, and is never more than the burner's oil.
 - When a resident shuts the window, props or closes the door, and how a comfortable spell puts a complaint off.
 - With the controls as they start, open windows make the far rooms colder. No fixed choice of pump speed and thermostat can do the valves' job, and an attentive caretaker can keep everyone comfortable.
 - That a room from 18.0° to 19.9° is a different green from one at 21°. That it still is on a terminal with only 16 colors, where cold rooms are still blue and hot ones red.
 - That a cell has the farthest temperature of all its column's ticks, and when there's an `o` or a `*`. Only the choice between two temperatures is proved.
 - That after going back, the storm, its logbook and its news go on just as in a game that went straight through.
 - Which finish of a day or of the storm is the last try.
-- The keys, the news and all that's on the screen. That includes that each room is drawn with its own color, valve, flow, window and door, that its flow bar stands out in every color, that each report prints its own day and the one before, and that its printed totals are the sums of its printed rows. It also includes each cell of the logbook and its color, which column the arrows select, and which controls `k` and `o` take.
+- The keys, the news and all that's on the screen. That includes that each room is drawn with its own color, valve, flow, window and door, that its flow bar stands out in every color, that each report prints its own day and the one before, and that its printed totals are the sums of its printed rows. It also includes the relief valve's line and when it's left out, each cell of the logbook and its color, which column the arrows select, and which controls `k` and `o` take.
 
 ## What's checked as it runs
-Overflow, indexes, that each temperature is a finite number, and that the building isn't ticked past the storm's end. The proofs are about ticks that pass those checks.
+Overflow, indexes, that each temperature and loss of heat is a finite number, that a tick's loss is between nothing and its burner's oil, and that the building isn't ticked past the storm's end. The proofs are about ticks that pass those checks.
 
 ## The code
 src/dorm.stet runs the building a tick at a time, from the rules in pipes, boiler, heat, resident, weather and ledger. src/advice.stet chooses the closing advice. src/logbook.stet keeps the columns, each with the building as it began, and src/tries.stet keeps the last tries. src/app.stet holds the state of the interface, and src/view.stet and the other views draw it. The valves' and the logbook's proofs are in src/proofs/, and some of the valves' numbers have to follow if the constants in src/pipes.stet change.
