@@ -31,24 +31,26 @@ The logbook shows a day at a time, with a row for each room and a column for eac
 You can go back to the start of any column, even after the storm, and everything later is discarded. `k` keeps your present controls, and `o` takes that column's. When you finish a day or the storm again, whether by going back or by starting again, its report gives the figures of your last try. Those last until you quit.
 
 ## What's proved
-- **Residents.** In each tick, what a resident does follows from their own habits, how they were before and the temperature of their own room as the tick begins. Nobody complains in a comfortable room, or keeps a window open in a cold one. Each opens the window just when the room reaches their own limit, which is from 24.5° to 26°. Nobody complains twice without two hours of discomfort in between, or bears six in a row in silence.
-- **The boiler.** Its fire and the oil that it burns follow from the temperature at the thermostat alone. It's flat out at 20° or less, off at 22° or more, and turns down steadily in between.
-- **Valves.** Turning one down never lessens the flow through another radiator, and a shut radiator gets none. Even one notch gives strictly more to every open radiator beyond that valve, or if there's none, to the last open one before it. That holds for every setting of the other valves and the pump.
-- **Heat.** Each tick's new temperatures are the heat model's answer for that same fire, those same flows, the residents' windows and doors, and the weather at that time. Of the model itself, just two formulas are proved: the radiator's gives no heat with no flow, and the burner's gives water between 0° and 100° from 75% to 100% of the heat in the oil. That the model applies them faithfully is only tested, as is the rest of it.
+The storm passes in ticks of six minutes. Residents, the thermostat and the records go by the temperatures as each tick begins.
+
+- **Residents.** What a resident does depends only on their habits, how they were before and the temperature of their own room. Nobody complains in a comfortable room, or keeps a window open in a cold one, though the plan can show it open for one tick more. Each opens the window just when the room reaches their own limit, which is from 24.5° to 26°. Nobody complains twice without two hours of discomfort in between, or bears six hours in a row in silence.
+- **The boiler.** Its fire and the oil that it burns depend only on the temperature at the thermostat. It's flat out at 20° or less, off at 22° or more, and turns down steadily in between.
+- **Valves.** A shut radiator gets no water, and turning one valve down never lessens the flow through another radiator. Even one notch gives more to every open radiator beyond that valve, or if there's none, to the last open one before it. That holds for every setting of the other valves and the pump. How much they gain isn't proved, and it can be too little to change their numbers on the plan.
+- **Heat.** Each tick's new temperatures come from the heat model, which is given that tick's fire, flows, windows, doors and weather. Two of the model's formulas are proved. A radiator with no flow gives no heat. The burner passes 75% to 100% of its oil's heat to the water, so long as that's between 0° and 100°. The rest of the model is only tested, including how it uses those two.
 - **Complaints.** The total is exactly the sum of the room-by-room records, for each day and for the whole storm. Each complaint is recorded once, against its own room.
 - **Hours and fuel.** Each tick below 18°, above 24° or with the window open is recorded once, against its own room. The pump's oil is charged for the speed that it's running at, and a faster pump costs more.
-- **The relief valve.** Each tick's loss is recorded once, and is the heat model's answer for that tick, as oil. The days' losses add up to the storm's, to the milliliter. That the model gives the right loss is only tested. That no day loses more than its burner burned rests on a check in every tick.
-- **Reports.** There's one for each 24 hours, which holds just what happened in them. No tick rewrites one. The days add up to the whole storm, in oil and in each room's hours and complaints.
-- **The logbook.** There's a column for each two hours that have begun. A day's columns add up to its report, or to the day so far, in oil and in each room's hours and complaints, however often you've gone back. A cell's temperature is outside 18° to 24° just when that room had uncomfortable time in that column. No tick rewrites a column that's complete. Opening the logbook, moving in it, being offered to go back and closing it change nothing but the page.
+- **The relief valve.** The heat that the model says it threw away in a tick is recorded once, as oil. The days' losses add up to the storm's, to the milliliter. That the model gives the right loss is only tested. That no day loses more than its burner burned is checked in every tick, as the game runs.
+- **Reports.** There's one for each 24 hours, which holds just what happened in them. No later tick rewrites it. The days add up to the whole storm, in oil and in each room's hours and complaints.
+- **The logbook.** There's a column for each two hours, from their first tick on. A day's columns add up to its report, or to the day so far, in oil and in each room's hours and complaints, however often you've gone back. A cell's temperature is outside 18° to 24° just when that room had uncomfortable time in that column. No later tick rewrites a complete column. Opening the logbook, moving in it, being offered to go back and closing it change nothing in the storm.
 - **Going back.** The building, its residents and its records are exactly as they were when that column began, apart from the controls. The columns and news from before then are kept as they are, and the rest go. The game is paused on the floor plan, with the same pace, selected place and last tries.
-- **Advice.** From a storm's records, the room that's chosen has the most uncomfortable hours, with the lower number in a tie, and there's none if nobody was uncomfortable. The hours are that room's own, of its greater trouble. The remedy never opens that room's valve if it's wide open, and never turns it down if it's shut or the room was too cold. Putting that into words on the summary is only tested.
-- **The clock.** A tick does nothing to the building while the game is paused or a page is open. Otherwise the storm moves on, and each morning pauses the game and brings up the report on the day that has just ended. No tick moves a valve, the pump or the thermostat.
+- **Advice.** It picks the room with the most uncomfortable hours, or the lower number in a tie, and picks none if nobody was uncomfortable. It gives that room's cold hours or its hot hours, whichever are more. It never says to open that room's valve if it's wide open, or to turn it down if it's shut or the room was too cold. Nothing proves that the advice helps, and following it can make the next storm worse.
+- **The clock.** A tick does nothing to the building while the game is paused or a page is open. Otherwise the storm moves on until it's over. Each morning pauses the game and brings up the report on the day that has just ended. No tick moves a valve, the pump or the thermostat.
 - **Colors.** The color for a temperature is blue below 18°, green from 18° to 22°, green or yellow from there to 24°, and orange or red above that.
 
-The proofs stop at the game's state and at the choice of a color or a remedy. They share with the code the rounding of a temperature to tenths, the weather, and the amounts of oil for each fire, pump speed and loss of heat.
+The proofs cover what the game works out and records. What each key does and what reaches the screen, including the summary's advice, are only tested. The proofs also take three things on trust: the rounding of a temperature to tenths, the weather, and the amounts of oil for each fire, pump speed and loss of heat.
 
 ## What's only tested
-- That rounding, the weather and those amounts of oil.
+- The three things that the proofs take on trust.
 - Turning a valve down gives its own radiator less. The pressures round the loop add up, near rooms get more than far ones when every valve is open, and a faster pump gives every open radiator more.
 - The building's heat is accounted for, to within rounding. The fire heats only the water, a flow carries heat only to its own room, and a window or a door acts only where it is. The water stays between 0° and 95°.
 - The relief valve's loss is just the heat that would take the water past 95°, without the chimney's, and is never more than the burner's oil.
@@ -58,6 +60,7 @@ The proofs stop at the game's state and at the choice of a color or a remedy. Th
 - That a cell has the farthest temperature of all its column's ticks, and when there's an `o` or a `*`. Only the choice between two temperatures is proved.
 - That after going back, the storm, its logbook and its news go on just as in a game that went straight through.
 - Which finish of a day or of the storm is the last try.
+- How fast the clock runs, and that it stops while the window is too small.
 - The keys, the news and all that's on the screen. That includes that each room is drawn with its own color, valve, flow, window and door, that its flow bar stands out in every color, that each report prints its own day and the one before, and that its printed totals are the sums of its printed rows. It also includes the relief valve's line and when it's left out, each cell of the logbook and its color, which column the arrows select, and which controls `k` and `o` take.
 
 ## What's checked as it runs
