@@ -1174,3 +1174,65 @@ test "going back discards the losses of the discarded hours" {
   game.run_to_summary()
   expect game.losses() == "- 0.3 4.0 - - 4.3"
 }
+
+fn Game.expect_quit_question(edit self) {
+  expect not @session.has_quit()
+  dialog = @dialog()
+  lines = dialog.lines()
+  expect lines[0].starts_with(" Quit? ─")
+  expect lines[1..lines.size - 1].map(line => copy line.replace("│", "").trim()) == [
+    "Nothing is saved. The storm, its logbook and your last tries will be lost.",
+    "",
+    "y    quit",
+    "esc  don't quit",
+  ]
+}
+
+test "q asks first, even if it's pressed twice, and y quits" {
+  var game = Game { app: App.new(), session: ui.Session.new((80, 24)) }
+  opening = game.screen()
+  game.press("qq")
+  game.expect_quit_question()
+  game.press("\x1b")
+  expect game.screen() == opening
+  game.press("qy")
+  expect game.session.has_quit()
+}
+
+test "the clock stops behind the question about quitting, and runs on after it" {
+  var game = after(" ")
+  game.wait(3s)
+  game.press("q")
+  game.expect_quit_question()
+  (screen, asked) = (game.screen(), game.app)
+  game.wait(3s)
+  game.press("5] l")
+  expect game.screen() == screen and game.app == asked and screen.contains("Monday 08:00")
+
+  game.press("\x1b")
+  game.wait(3s)
+  expect game.screen().contains("Monday 09:00") and game.app.dorm.controls == Controls {}
+
+  running = game.app
+  game.press("y")
+  expect game.app == running and not game.session.has_quit()
+}
+
+test "declining to quit leads back to the same page, which still closes as it would have" {
+  var game = finished_game("")
+  game.press("q")
+  game.expect_quit_question()
+  game.press("\r")
+  expect game.screen().contains("Saturday morning: day 5 of 5")
+
+  game.press(left.repeat(3) + "l{left}b")
+  offer = game.screen()
+  expect offer.contains("You'll go back to Wednesday 03:00.")
+  game.press("q")
+  game.press("\x1b")
+  expect game.screen() == offer
+  game.press("\x1b")
+  expect game.screen().contains("│ Wednesday 03:00: ")
+  game.press("\x1b")
+  expect game.screen().contains("Wednesday morning: day 2 of 5")
+}
