@@ -1236,3 +1236,62 @@ test "declining to quit leads back to the same page, which still closes as it wo
   game.press("\x1b")
   expect game.screen().contains("Wednesday morning: day 2 of 5")
 }
+
+// The keys that the screen listens for, apart from the one that agrees to quit.
+fn Game.keys_to_play_on(self) -> List<tui.Event> {
+  @session.active_events().filter(event => event != :key(:char('y'), :plain))
+}
+
+// A game that has begun its second day, and has then been played with these keys and waits.
+fn played_with(choices: [u8]) -> Game {
+  var game = Game.new()
+  game.run_to_morning()
+  game.press("\r ")
+  for choice in choices.first_items(20) {
+    events = game.keys_to_play_on()
+    game.session.send_event(events[choice % events.size])
+    _ = game.frame()
+    for _ in 0..choice { game.app.tick() }
+  }
+
+  _ = game.frame()
+  game
+}
+
+fn Game.is_asking(edit self) -> Bool {
+  @app.page is not none and @dialog().lines()[0].contains("? ─")
+}
+
+test "no key ends the game or discards any of it, unless it answers a question" (
+  choices: List<u8>,
+) {
+  set_time_limit(120s)
+  var game = played_with(choices)
+  if game.is_asking() { return }
+  for event in game.session.active_events() {
+    var slipped = copy game
+    slipped.session.send_event(event)
+    _ = slipped.frame()
+    expect not slipped.session.has_quit()
+    expect slipped.app.dorm.now == game.app.dorm.now and slipped.app.news == game.app.news
+    expect slipped.app.logbook == game.app.logbook and slipped.app.tries == game.app.tries
+  }
+}
+
+test "wherever the caretaker is asked about quitting, declining changes nothing" (
+  choices: List<u8>,
+  declines_with_enter: Bool,
+) {
+  set_time_limit(120s)
+  var game = played_with(choices)
+  if game.screen().contains("Quit?") { game.press("\x1b") }
+  (screen, before) = (game.screen(), game.app)
+  game.press("q")
+  game.expect_quit_question()
+
+  game.press("q0123456789+=-[]t f?nkorlb{up}{down}{left}{right}")
+  game.wait(600ms)
+  game.expect_quit_question()
+  game.press(if declines_with_enter { "\r" } else { "\x1b" })
+  expect game.app == before and game.screen() == screen
+}
