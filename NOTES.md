@@ -16,6 +16,7 @@ None.
 10. After going back, the storm runs exactly as if the discarded hours had never been played. Nothing earlier is rewritten, lost or counted twice.
 11. Reading the logbook changes nothing in the storm.
 12. The days' losses to the relief valve add up to the storm's, before rounding to tenths, and no day loses more than its burner burned. Counting them changes nothing in the storm, and no other figure.
+13. Being asked whether to quit, and declining, changes nothing.
 
 ## Other rules that a player would notice
 - The storm is the same every time, so attempts can be compared. The wind goes from north to east to south, and the rooms that face it lose more heat. The two end rooms have an extra outside wall.
@@ -41,7 +42,7 @@ None.
 - "Last try" is from the most recent earlier finish of that day, or of the storm. It survives going back and `n`. An unfinished day or storm replaces nothing, and a report that stays keeps its line.
 - The clock stops behind any report, dialog or the logbook, and while the window is too small. It stays paused after each morning's report.
 - On the floor plan, the title bar gives the pace whether the clock runs or not, as in "PAUSED, fast: press space". Behind a page it says just "PAUSED", and after the storm "The storm is over".
-- Nothing is saved, and `q` quits without asking.
+- `q` asks "Quit?" on the floor plan and on every other page. There `y` quits, Esc or Enter returns to just where you were, and other keys do nothing, `q` included. While the window is too small, `q` quits at once.
 
 ### Settled by the owner
 - Open windows make the far rooms colder in the building as the caretaker finds it. When they cool the thermostat too, as in the hall, the boiler fires harder and the far rooms may be warmer.

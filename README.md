@@ -18,7 +18,8 @@ It needs a terminal of at least 80 by 24, and looks best with 256 colors. A stor
 | `l` | Open the logbook, where the arrows select a column |
 | `b` | In the logbook, go back to the start of the selected column |
 | `n` | Start the storm again |
-| `?`, `q` | Show the briefing, and quit |
+| `?` | Show the briefing |
+| `q`, then `y` | Quit. Nothing is saved, so it asks first, but Ctrl-C doesn't |
 
 Blue rooms are too cold, green and yellow ones are comfortable, and orange and red ones are too hot. Each room also shows its valve, and its flow in liters an hour, with a purple or pink bar. Each morning brings a report of fuel burned, uncomfortable hours and complaints. Left alone, the building burns 300 liters and has 422.5 uncomfortable hours. It can be done with none.
 

@@ -25,6 +25,7 @@ pub type Page =
   | empty_logbook
   | logbook(selected: Size, opened_from: Page?)
   | going_back(selected: Size, opened_from: Page?)
+  | quitting(opened_from: Page?)
 
 pub type App {
   pub readonly dorm: Dorm,
@@ -98,8 +99,8 @@ pub fn App.change_pace(edit self) { @pace = @pace.next }
 pub fn App.is_running(self) -> Bool { @page is none and not @is_paused and not @dorm.is_over() }
 
 pub fn App.tick(edit self) {
-  // The storm waits behind any page, and while it's paused.
-  claim if old @page is not none or old @is_paused { identical(@dorm, old @dorm) }
+  // The whole game waits behind any page, and while it's paused.
+  claim if old @page is not none or old @is_paused { identical(self, old self) }
 
   // Otherwise it moves on by one tick, until it's over.
   claim if old @page is none and not old @is_paused and old @dorm.now < clock.storm_ticks {
@@ -192,12 +193,21 @@ pub fn App.offer_going_back(edit self) {
   @page = :going_back(selected, opened_from)
 }
 
+pub fn App.offer_quitting(edit self) {
+  claim identical(self, App { ..old self, page: :quitting(old @page) })
+
+  @page = :quitting(@page)
+}
+
 pub fn App.close_page(edit self) {
   claim identical(self, App { ..old self, page: @page })
 
+  // Declining to quit leads back to just where the caretaker was.
+  claim if old @page is some(:quitting(opened_from)) { @page == opened_from }
+
   @page = match @page {
     some(:report(day)) if day == clock.storm_days - 1 => :summary
-    some(:logbook(_, opened_from)) => opened_from
+    some(:logbook(_, opened_from)) | some(:quitting(opened_from)) => opened_from
     some(:going_back(selected, opened_from)) => :logbook(selected, opened_from)
     else => none
   }

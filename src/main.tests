@@ -10,13 +10,14 @@ with Env = FakeEnv.new(),
   Stdout, Console = FakeStdout.new(),
   Terminal = FakeTerminal.new()
 
-test "q quits, and the terminal is put back" {
-  // If the q were lost, the program would rightly keep running.
+test "q and y quit, and the terminal is put back" {
+  // If a key were lost, the program would rightly keep running.
   run_as_written()
   Stdin.after(1s, "\r")
   Stdin.after(2s, "q")
+  Stdin.after(3s, "y")
   expect main() == 0 and Terminal.mode is :normal
-  expect Stdout.out.contains("Boiler")
+  expect Stdout.out.contains("Boiler") and Stdout.out.contains("Quit?")
 }
 
 test "the whole storm can be played to its summary" {
@@ -24,14 +25,14 @@ test "the whole storm can be played to its summary" {
   set_time_limit(120s)
   Stdin.after(1s, "\rf ")
   for day in 1..=5 { Stdin.after(20s * day, "\r ") }
-  Stdin.after(101s, "q")
+  Stdin.after(101s, "qy")
   expect main() == 0
   expect Stdout.out.contains("A hard week")
 }
 
-test "Ctrl-C isn't a success" {
+test "Ctrl-C quits at once, even from the question about quitting, and isn't a success" {
   run_as_written()
-  Stdin.after(1s, "\x03")
+  Stdin.after(1s, each("\x03", "q\x03"))
   expect main() == 130
 }
 

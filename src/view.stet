@@ -110,6 +110,7 @@ fn page_dialog(edit app: App, page: Page) {
     :empty_logbook => "Logbook"
     :logbook(selected, _) => logbook_view.title(selected)
     :going_back(_, _) => "Go back and try again?"
+    :quitting(_) => "Quit?"
   }
 
   ui.dialog("page", title, width: :fixed(width), () => {
@@ -136,10 +137,11 @@ fn page_dialog(edit app: App, page: Page) {
         logbook_keys(edit app)
       }
       :going_back(selected, _) => going_back_choices(edit app, selected)
+      :quitting(_) => quitting_choices()
     }
 
     if ui.is_pressed(:enter) or ui.is_pressed(:escape) { app.close_page() }
-    if ui.is_pressed(:char('q')) { ui.quit() }
+    if page is not :quitting(_) and ui.is_pressed(:char('q')) { app.offer_quitting() }
   })
 }
 
@@ -203,6 +205,14 @@ fn restart_choices(edit app: App) {
   if ui.is_pressed(:char('o')) { app.restart(Controls {}) }
 }
 
+fn quitting_choices() {
+  ui.label("Nothing is saved. The storm, its logbook and your last tries will be lost.")
+  ui.label("")
+  ui.label("y    quit")
+  ui.label("esc  don't quit")
+  if ui.is_pressed(:char('y')) { ui.quit() }
+}
+
 fn plan_keys(edit app: App) {
   if ui.is_pressed(:left) { app.move_selection(-1, 0) }
   if ui.is_pressed(:right) { app.move_selection(1, 0) }
@@ -227,5 +237,5 @@ fn plan_keys(edit app: App) {
   if ui.is_pressed(:char('n')) { app.offer_restart() }
   if ui.is_pressed(:char('r')) { app.show_latest_report() }
   if ui.is_pressed(:char('l')) { app.show_logbook() }
-  if ui.is_pressed(:char('q')) { ui.quit() }
+  if ui.is_pressed(:char('q')) { app.offer_quitting() }
 }

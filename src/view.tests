@@ -368,12 +368,18 @@ test "the storm waits while the window is too small" {
   expect game.screen().contains("Monday 08:00")
 }
 
-test "a screen of any size can be drawn, and q quits it" (columns: u8, rows: u8, has_report: Bool) {
+test "a screen of any size can be drawn, and q quits at once only if it's too small" (
+  columns: u8,
+  rows: u8,
+  has_report: Bool,
+) {
   var game = Game.new()
   if has_report { game.run_to_morning() }
   game.session.resize((Int(columns), Int(rows)))
   _ = game.frame()
   game.press("q")
+  expect game.session.has_quit() == (columns < 80 or rows < 24)
+  game.press("y")
   expect game.session.has_quit()
 }
 
@@ -427,7 +433,7 @@ test "the storm can be started again from its summary" {
 test "any keys, at any time in the storm, leave a screen that fits" (choices: List<u8>) {
   var game = Game.new()
   for choice in choices.first_items(40) {
-    events = game.session.active_events().filter(event => event != :key(:char('q'), :plain))
+    events = game.keys_to_play_on()
     game.session.send_event(events[choice % events.size])
     _ = game.frame()
     if choice % 3 == 0 and game.app.page is none and game.app.is_paused { game.press(" ") }
@@ -444,7 +450,7 @@ test "until the storm is over, any key that changes the game changes the screen"
     if game.app.dorm.is_over() { break }
     screen_before = game.screen()
     app_before = game.app
-    events = game.session.active_events().filter(event => event != :key(:char('q'), :plain))
+    events = game.keys_to_play_on()
     game.session.send_event(events[choice % events.size])
     screen = game.screen()
     expect game.app == app_before or screen != screen_before
@@ -484,7 +490,7 @@ test "a larger window has the same game in its middle, and nothing around it" (
 ) {
   var game = Game.new()
   game.run_to_morning()
-  game.press(each("", "\r", "\r?", "n", "l", "lb"))
+  game.press(each("", "\r", "\r?", "n", "l", "lb", "q"))
   usual = game.screen().lines().map(line => copy line)
   margin = " ".repeat(spare_columns / 2)
   game.session.resize((80 + spare_columns, 24))
@@ -802,7 +808,7 @@ test "the logbook closes to where it was opened, and nothing has changed" {
   expect game.app == before and game.screen() == screen
 }
 
-test "the clock stops behind the logbook, and q quits from it" {
+test "the clock stops behind the logbook, and q and y quit from it" {
   var game = after(" ")
   game.wait(3s)
   game.press("l")
@@ -811,7 +817,7 @@ test "the clock stops behind the logbook, and q quits from it" {
   game.press("\r")
   game.wait(3s)
   expect game.app.dorm.now == 20
-  game.press("lq")
+  game.press("lqy")
   expect game.session.has_quit()
 }
 
@@ -1235,6 +1241,15 @@ test "declining to quit leads back to the same page, which still closes as it wo
   expect game.screen().contains("│ Wednesday 03:00: ")
   game.press("\x1b")
   expect game.screen().contains("Wednesday morning: day 2 of 5")
+}
+
+test "if the window shrinks while it's asking about quitting, only q quits" {
+  var game = after("q")
+  game.session.resize((79, 24))
+  game.press("y\r")
+  expect game.screen().contains("press q to quit") and not game.session.has_quit()
+  game.press("q")
+  expect game.session.has_quit()
 }
 
 // The keys that the screen listens for, apart from the one that agrees to quit.
