@@ -1310,3 +1310,34 @@ test "wherever the caretaker is asked about quitting, declining changes nothing"
   game.press(if declines_with_enter { "\r" } else { "\x1b" })
   expect game.app == before and game.screen() == screen
 }
+
+const more_oil = "More comfortable, but it took more oil than leaving it alone."
+
+test "a storm that burned more oil than one left alone isn't called much better" {
+  var game = summary_after(Controls { valves: [7; 12], pump: 5, thermostat: :hall })
+  expect has_line(game.screen(), "Fuel burned 308.5 L   Uncomfortable hours 197.2   Complaints 31")
+  expect game.closing_lines()
+    == [more_oil, "Worst was 102, too hot for 44.5 hours. Try turning its valve down."]
+}
+
+test "a hard week is still one if it burned more oil too" {
+  var game = summary_after(Controls { pump: 5, thermostat: :hall })
+  expect has_line(game.screen(), "Fuel burned 312.7 L   Uncomfortable hours 298.2   Complaints 61")
+  expect game.closing_lines()[0] == "A hard week."
+}
+
+test "the verdict goes by the fuel as it's printed" {
+  var same = summary_after(Controls { valves: [2, 4, 4, 4, 3, 4, 5, 3, 6, 5, 7, 5], pump: 5 })
+  expect has_line(same.screen(), "Fuel burned 299.7 L   Uncomfortable hours 112.2   Complaints 21")
+  expect same.closing_lines()[0].starts_with("Much better.")
+
+  var more = summary_after(Controls { valves: [2, 4, 4, 4, 3, 4, 5, 3, 7, 5, 6, 5], pump: 5 })
+  expect has_line(more.screen(), "Fuel burned 299.8 L   Uncomfortable hours 111.1   Complaints 19")
+  expect more.closing_lines()[0] == more_oil
+}
+
+test "every valve at 1 with a fast pump is well balanced" {
+  var game = summary_after(Controls { valves: [1; 12], pump: 4, thermostat: :hall })
+  expect has_line(game.screen(), "Fuel burned 268.2 L   Uncomfortable hours 40.0   Complaints 7")
+  expect game.closing_lines()[0].starts_with("Well balanced.")
+}
