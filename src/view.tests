@@ -1341,3 +1341,33 @@ test "every valve at 1 with a fast pump is well balanced" {
   expect has_line(game.screen(), "Fuel burned 268.2 L   Uncomfortable hours 40.0   Complaints 7")
   expect game.closing_lines()[0].starts_with("Well balanced.")
 }
+
+// The fuel that the screen gives after these words, in tenths of a liter.
+fn printed_fuel(screen: Str, words: Str) -> Int {
+  (_, some(rest)) = screen.cut_text(words) else panic("it doesn't show {words}")
+  rest.cut(' ').0.replace(".", "").to_int() else panic("no fuel follows {words}")
+}
+
+test "after any storm, praise for its comfort gives way just when it shows more fuel than left alone" (
+  drawn: Controls,
+) {
+  set_time_limit(120s)
+
+  // Few drawn controls are comfortable enough to be praised, so these are tried beside them.
+  controls = each(
+    drawn,
+    Controls { ..balanced, pump: drawn.pump },
+    Controls { ..drawn, pump: 5, thermostat: :hall },
+  )
+
+  var game = summary_after(controls)
+  screen = game.screen()
+  is_praised = screen.contains("Well balanced") or screen.contains("Much better")
+  took_more = printed_fuel(screen, "Fuel burned ") > printed_fuel(screen, "Left alone: ")
+  expect not (is_praised and took_more)
+
+  totals = row_numbers(screen, "Total")
+  is_more_comfortable = 0 < totals[0] + totals[1] <= 4225 / 2
+  expect is_praised == (is_more_comfortable and not took_more)
+  expect has_line(screen, more_oil) == (is_more_comfortable and took_more)
+}
