@@ -17,6 +17,7 @@ None.
 11. Reading the logbook changes nothing in the storm.
 12. The days' losses to the relief valve add up to the storm's, before rounding to tenths, and no day loses more than its burner burned. Counting them changes nothing in the storm, and no other figure.
 13. Being asked whether to quit, and declining, changes nothing.
+14. No verdict says "Well balanced" or "Much better" beside more fuel than "Left alone".
 
 ## Other rules that a player would notice
 - The storm is the same every time, so attempts can be compared. The wind goes from north to east to south, and the rooms that face it lose more heat. The two end rooms have an extra outside wall.
@@ -33,6 +34,7 @@ None.
 - The relief valve's loss is the heat that it threw away, as oil at 10 kWh to the liter, without what went up the chimney. Each step's loss is rounded to the nearest milliliter, and those are added up.
 - The relief valve's line is just under the pump's in a report, and just above the verdict in the summary. It's left out where it would say 0.0 L, but that oil still counts toward the storm's.
 - A page with both that line and "Last try" has no blank row above its keys, so that the fullest ones fit.
+- The summary's verdict is "Nobody noticed" for no uncomfortable hours, "Well balanced" for up to a tenth of those left alone, "Much better" for up to half, and otherwise "A hard week". If the printed fuel is above the printed "Left alone" fuel, the middle two give way to "More comfortable, but it took more oil than leaving it alone."
 - The summary's worst room has the most hours cold and hot together, and a tie goes to the lower number. It was "too cold" if its cold hours are at least its hot hours, and the line gives the hours of that one kind.
 - That line ends by the room's valve as it stands now, even if it was turned after the storm. A cold room gets "Try opening its valve.", or at 9 "Try turning down the warmer rooms." A hot one gets "Try turning its valve down.", or at 0 "Its valve is now shut."
 - A column of the logbook exists once its first step is played, and covers its steps so far. Its cells go by the temperatures as each step begins, and the colder wins a tie for farthest from 21.0°.

@@ -25,7 +25,7 @@ Blue rooms are too cold, green and yellow ones are comfortable, and orange and r
 
 With too little flow, the water reaches 95°, the plan shows "VENTING!" and a relief valve throws heat away. That day's report then has a line such as "The relief valve threw away 4.0 L of oil. Try more flow or less fire.", and the summary has one for the whole storm. That oil is already part of the fuel burned. The line is left out where it would say 0.0 L.
 
-If anyone was uncomfortable, the summary at the end names the worst room and suggests what to try. That's a rule of thumb about one room, and doesn't weigh the pump or the thermostat.
+The summary at the end gives a verdict, which is never "Well balanced" or "Much better" if it shows more fuel than a storm left alone. If anyone was uncomfortable, it also names the worst room and suggests what to try. That's a rule of thumb about one room, and doesn't weigh the pump or the thermostat.
 
 The logbook shows a day at a time, with a row for each room and a column for each two hours. A cell has the room's temperature that was farthest from 21°, on the plan's color for it, with `!` if the resident complained, or else `o` if the window was open. A heading has `*` if the controls changed. Under the grid are the selected column's oil, hours and complaints, and the controls that it began with.
 

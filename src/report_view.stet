@@ -46,7 +46,7 @@ pub fn summary(building: Dorm, last_try: Ledger?) {
   last_try_line(last_try)
   ui.label("Left alone: {figures(untouched)}")
   relief_line(whole_storm)
-  ui.text(verdict(whole_storm.total().uncomfortable_ticks()), style: green)
+  ui.text(verdict(whole_storm.total().uncomfortable_ticks(), whole_storm.oil()), style: green)
   if advice.after_storm(whole_storm, building.controls.valves) is some(next_step) {
     ui.text(next_step.sentence(), style: green)
   }
@@ -81,21 +81,27 @@ fn figures(records: Ledger) -> Text {
   "{liters_text(records.oil())}, {hours} hours, {records.complaints.with_noun("complaint", "complaints")}."
 }
 
-fn verdict(uncomfortable_ticks: Int) -> Str {
+fn verdict(uncomfortable_ticks: Int, oil: Int) -> Str {
   usual = untouched.total().uncomfortable_ticks()
   if uncomfortable_ticks == 0 {
     return "Nobody noticed that there was a storm. Can you do it on less oil?"
+  }
+
+  if uncomfortable_ticks * 2 > usual { return "A hard week." }
+  if prints_as_more(oil, untouched.oil()) {
+    return "More comfortable, but it took more oil than leaving it alone."
   }
 
   if uncomfortable_ticks * 10 <= usual {
     return "Well balanced. For the last few hours, follow the wind as it turns."
   }
 
-  if uncomfortable_ticks * 2 <= usual {
-    return "Much better. Is the thermostat somewhere that speaks for everyone?"
-  }
+  "Much better. Is the thermostat somewhere that speaks for everyone?"
+}
 
-  "A hard week."
+// A difference that's lost in the rounding doesn't count, since the caretaker can't see it.
+fn prints_as_more(oil: Int, other: Int) -> Bool {
+  oil > other and liters_text(oil) != liters_text(other)
 }
 
 fn room_table(records: Ledger) {
@@ -132,10 +138,18 @@ test "a loss has a line from where it prints as 0.1 L" {
   expect has_relief_line(records) == has_line
 }
 
-test "the verdict follows the hours" {
-  expect verdict(0).starts_with("Nobody") and verdict(1).starts_with("Well")
-  expect verdict(1500).starts_with("Much")
-  expect verdict(422).starts_with("Well") and verdict(423).starts_with("Much")
-  expect verdict(2112).starts_with("Much") and verdict(2113).starts_with("A hard week")
-  expect verdict(untouched.total().uncomfortable_ticks()).starts_with("A hard week")
+test "the verdict follows the hours, while the oil prints as no more than 299.7 L" {
+  oil = each(0, 299_649, untouched.oil(), 299_749)
+  expect verdict(0, oil).starts_with("Nobody") and verdict(1, oil).starts_with("Well")
+  expect verdict(1500, oil).starts_with("Much")
+  expect verdict(422, oil).starts_with("Well") and verdict(423, oil).starts_with("Much")
+  expect verdict(2112, oil).starts_with("Much") and verdict(2113, oil).starts_with("A hard week")
+  expect verdict(untouched.total().uncomfortable_ticks(), oil).starts_with("A hard week")
+}
+
+test "from where the oil prints as 299.8 L, just the two middle verdicts give way" {
+  expect liters_text(299_749) == "299.7 L" and liters_text(299_750) == "299.8 L"
+  oil = each(299_750, 1_000_000)
+  expect verdict(0, oil).starts_with("Nobody") and verdict(2113, oil).starts_with("A hard week")
+  expect verdict(each(1, 422, 423, 2112), oil).starts_with("More comfortable, but")
 }
