@@ -1371,3 +1371,24 @@ test "after any storm, praise for its comfort gives way just when it shows more 
   expect is_praised == (is_more_comfortable and not took_more)
   expect has_line(screen, more_oil) == (is_more_comfortable and took_more)
 }
+
+// The briefing as it's read on the screen, with its lines run together.
+fn Game.briefing_words(edit self) -> Text {
+  @press("?")
+  dialog = @dialog().replace("│", " ")
+  dialog.words().map(word => copy word).join(" ")
+}
+
+test "the briefing says what the plan shows when a valve is turned down" {
+  var game = Game.new()
+  game.app.restart(Controls { valves: balanced.valves })
+  expect game.screen().contains("419 L/h") and game.screen().contains(" 34│")
+  game.press("-")
+  expect game.screen().contains("413 L/h") and game.screen().contains(" 26│")
+
+  words = game.briefing_words()
+  expect not words.contains("goes to the others")
+  expect words.contains(
+    "Turning one down gives the others some of its water, and the pump moves less in all."
+  )
+}
