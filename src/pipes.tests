@@ -101,3 +101,31 @@ test "a faster pump gives every open radiator more" (valves: Valves, room: Room)
     expect flow(valves, pump, room) > flow(valves, pump - 1, room) > 0
   }
 }
+
+// The briefing promises this.
+test "turning a valve down gives the others only some of its water, so the pump moves less in all" (
+  valves: Valves,
+  pump: PumpSpeed,
+) {
+  for room in 0..room_count {
+    for notch in 1..=fully_open {
+      before = flows(with_valve(valves, room, notch), pump)
+      after = flows(with_valve(valves, room, notch - 1), pump)
+
+      // From 107 on, a notch can make less difference to the total than the rounding at each pipe.
+      rounding = if room < 6 { 0 } else { 50 * pump }
+      expect after.sum() < before.sum() + rounding
+    }
+  }
+}
+
+test "the total can rise by a rounding error, when a far valve is turned down" {
+  // With no rounding, it would fall by 65 milliliters an hour.
+  before: Valves = [9, 9, 9, 9, 9, 9, 0, 0, 9, 9, 9, 3]
+  expect flows(with_valve(before, 11, 2), 3).sum() - flows(before, 3).sum() == 2
+
+  // Here that's enough to take the plan's total from 639 to 640.
+  on_the_edge: Valves = [9, 4, 9, 9, 9, 9, 9, 9, 9, 3, 9, 9]
+  expect flows(on_the_edge, 2).sum() == 639_498
+  expect flows(with_valve(on_the_edge, 9, 2), 2).sum() == 639_508
+}
