@@ -1,7 +1,7 @@
 # Notes
 
 ## Open questions about the spec
-None.
+- Does it matter that rounding can hide "the pump moves less in all"? With the near valves wide open, a notch in a far room changes the total by less than the rounding at each pipe, so it can rise by about a tenth of a liter an hour. Rarely, that shows: with 102 at 4 and the rest as the game starts, turning 110 from 3 to 2 takes the plan's total from 639 to 640 L/h. The flows are left as they are, since mending that would change the storms' figures.
 
 ## Rules that must always hold
 1. A resident reacts only to the temperature of their own room. Nobody complains in a comfortable room, or leaves a window open in a cold one.
