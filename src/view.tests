@@ -1392,3 +1392,17 @@ test "the briefing says what the plan shows when a valve is turned down" {
     "Turning one down gives the others some of its water, and the pump moves less in all."
   )
 }
+
+test "the briefing explains a complaint's mark on a comfortable room, and still shows whole" {
+  var game = Game.new()
+  game.run_to(1153)
+  plan = game.screen()
+  expect plan.contains("Saturday 02:18") and plan.contains(" in 109, ")
+  expect game.app.dorm.reading(:room(5)) == 220 and plan.contains("22.0°  !! ")
+
+  expect game.briefing_words().contains("!! is a complaint in the last hour")
+  screen = game.screen()
+  expect briefing.lines().all(line => screen.contains(line)) and not screen.contains("…")
+  expect screen.contains("╭ A note from the last caretaker ") and screen.contains("╯")
+  expect has_line(screen, "enter go to the floor plan   q quit")
+}
