@@ -1406,3 +1406,26 @@ test "the briefing explains a complaint's mark on a comfortable room, and still 
   expect screen.contains("╭ A note from the last caretaker ") and screen.contains("╯")
   expect has_line(screen, "enter go to the floor plan   q quit")
 }
+
+test "at any time in a storm, the marks on the plan are just what the briefing says they are" (
+  controls: Controls,
+  now: clock.Tick,
+) {
+  set_time_limit(120s)
+  var game = Game.new()
+  game.app.restart(controls)
+  game.run_to(max(now - 10, 0))
+  an_hour_ago = game.app.dorm.whole_storm
+  game.run_to(now)
+  while game.app.page is not none { game.press("\r") }
+
+  // This goes by the records, and not by the news that the marks are drawn from.
+  lines = game.screen().lines().map(line => line.char_list())
+  for room, record in game.app.dorm.whole_storm.rooms {
+    column = 20 + 11 * (room / 2)
+    is_marked = lines[if room % 2 == 0 { 5 } else { 14 }][column..column + 2] == ['!', '!']
+    expect is_marked == (record.complaints > an_hour_ago.rooms[room].complaints)
+  }
+
+  expect game.briefing_words().contains("!! is a complaint in the last hour")
+}
