@@ -29,6 +29,7 @@
 - Each resident opens the window at a temperature of their own, from 24.5° to 26°, and shuts it at 20°.
 - A resident props the door at 23.5° or more, or below 16°, and closes it between 19° and 22°.
 - A resident complains after two to six hours of discomfort, depending on who they are, and then starts counting again. Comfortable time winds the count back.
+- A room has `!!` for an hour after a complaint, even if it's comfortable again.
 - The burner turns down steadily between 20° and 22° at the thermostat. Hotter water wastes more of its oil, and at 95° the relief valve opens.
 - The fuel in a report includes what the pump's generator burns.
 - The relief valve's loss is the heat that it threw away, as oil at 10 kWh to the liter, without what went up the chimney. Each step's loss is rounded to the nearest milliliter, and those are added up.

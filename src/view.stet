@@ -148,7 +148,6 @@ fn page_dialog(edit app: App, page: Page) {
 const briefing = """
   Five days of storm are coming. Keep every room between 18° and 24°, on as
   little oil as you can. There's a report at seven each morning.
-
   The rooms near the boiler take most of the hot water. They overheat and
   open their windows, and then the far rooms get colder still.
 
@@ -162,8 +161,9 @@ const briefing = """
   LOGBOOK    l shows how every room fared, two hours at a time. From
              there, b goes back to an earlier time, so you can try again.
 
-  A gap in the hall's wall is a propped door, and !! is a complaint. Space
-  starts and stops the clock. You can change things while it's stopped.
+  A gap in the hall's wall is a propped door,
+  and !! is a complaint in the last hour.
+  Space starts and stops the clock. You can change things while it's stopped.
   """
 
 fn report_keys(edit app: App) {
