@@ -4,6 +4,7 @@ import ./dorm { Dorm }
 import ./ledger { liters_text }
 import ./palette
 import ./pipes
+import ./resident
 
 const up = "\x1b[A"
 const down = "\x1b[B"
@@ -1428,4 +1429,27 @@ test "at any time in a storm, the marks on the plan are just what the briefing s
   }
 
   expect game.briefing_words().contains("!! is a complaint in the last hour")
+}
+
+test "a room that was as long cold as hot has the cold color, as the advice says it was too cold" {
+  var game = Game.new(), controls = balanced
+  controls.valves[8] = 1
+  game.app.restart(controls)
+  game.run_to(480)
+  game.press("\r")
+  game.set_valve(8, 7)
+  game.run_to_summary()
+  screen = game.screen()
+  expect has_line(screen, "Fuel burned 245.1 L   Uncomfortable hours 102.2   Complaints 34")
+  expect has_line(screen, "Worst was 109, too cold for 41.9 hours. Try opening its valve.")
+  expect row_numbers(screen, "109")[..2] == [419, 419]
+
+  frame = game.frame()
+  for number in 101..=112 {
+    expect color_of(frame, "{number} {resident.habits(number - 101).name}") == match number {
+      109 => :cyan
+      102 | 106 | 110 => :yellow
+      else => :usual
+    }
+  }
 }
