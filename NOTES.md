@@ -10,7 +10,7 @@
 4. The complaint total is exactly the sum of the room-by-room records, for each day and for the whole storm.
 5. Heat doesn't come from nowhere: what the building gains is what the boiler and the residents put in, less what goes outdoors.
 6. Left alone, the near rooms overheat, and their open windows make the far rooms colder still. A caretaker who balances the loop can keep everyone comfortable, on less fuel.
-7. The closing advice never says to open its room's valve if that's wide open, or to turn it down if it's shut or the room was too cold. The room and hours that it names agree with the table above it.
+7. The closing advice never says to open its room's valve if that's wide open, or to turn it down if it's shut or the room was too cold. The room and hours that it names agree with the table above it, and that room's row has the color of the trouble that it names.
 8. Every page fits 80 by 24.
 9. A day's columns in the logbook add up to its report's hours, complaints and oil, before rounding. A cell has an uncomfortable color just when that room had uncomfortable time in it.
 10. After going back, the storm runs exactly as if the discarded hours had never been played. Nothing earlier is rewritten, lost or counted twice.
@@ -35,6 +35,7 @@
 - The relief valve's loss is the heat that it threw away, as oil at 10 kWh to the liter, without what went up the chimney. Each step's loss is rounded to the nearest milliliter, and those are added up.
 - The relief valve's line is just under the pump's in a report, and just above the verdict in the summary. It's left out where it would say 0.0 L, but that oil still counts toward the storm's.
 - A page with both that line and "Last try" has no blank row above its keys, so that the fullest ones fit.
+- In a report or the summary, a room's row is plain if it had no uncomfortable time, cyan if its cold hours are at least its hot hours, and otherwise yellow.
 - The summary's verdict is "Nobody noticed" for no uncomfortable hours, "Well balanced" for up to a tenth of those left alone, "Much better" for up to half, and otherwise "A hard week". If the printed fuel is above the printed "Left alone" fuel, the middle two give way to "More comfortable, but it took more oil than leaving it alone."
 - The summary's worst room has the most hours cold and hot together, and a tie goes to the lower number. It was "too cold" if its cold hours are at least its hot hours, and the line gives the hours of that one kind.
 - That line ends by the room's valve as it stands now, even if it was turned after the storm. A cold room gets "Try opening its valve.", or at 9 "Try turning down the warmer rooms." A hot one gets "Try turning its valve down.", or at 0 "Its valve is now shut."

@@ -1,6 +1,6 @@
 // What to try next, after a storm. It's a rule of thumb about the one room that fared worst.
 import ./clock { hours_text }
-import ./ledger { Ledger }
+import ./ledger { Ledger, Record }
 import ./pipes { Valve, Valves }
 import ./plan { Room, room_count }
 
@@ -25,6 +25,12 @@ pub fn Advice.sentence(self) -> Text {
 
 spec fn discomfort(records: Ledger, room: Room) -> Int {
   records.rooms[room].cold_ticks + records.rooms[room].hot_ticks
+}
+
+// What a room suffered from most, if anything. A report colors the room's row by this too.
+pub fn main_trouble(record: Record) -> Trouble? {
+  if record.uncomfortable_ticks() <= 0 { return none }
+  if record.cold_ticks >= record.hot_ticks { :too_cold } else { :too_hot }
 }
 
 // The valves are as they stand now, which may not be as they were in the storm.
@@ -63,9 +69,7 @@ pub fn after_storm(records: Ledger, valves: Valves) -> Advice? {
 
   room = try records.rooms.find_max_by(record => record.uncomfortable_ticks())
   worst = records.rooms[room]
-  if worst.uncomfortable_ticks() <= 0 { return none }
-
-  trouble: Trouble = if worst.cold_ticks >= worst.hot_ticks { :too_cold } else { :too_hot }
+  trouble = try main_trouble(worst)
   ticks = max(worst.cold_ticks, worst.hot_ticks)
   Advice { room, trouble, ticks, remedy: remedy_for(trouble, valves[room]) }
 }

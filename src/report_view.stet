@@ -107,12 +107,10 @@ fn prints_as_more(oil: Int, other: Int) -> Bool {
 fn room_table(records: Ledger) {
   ui.label(table_row("Room", ["Hours cold", "Hours hot", "Window open", "Complaints"]), style: bold)
   for room, record in records.rooms {
-    color: tui.Color = if record.cold_ticks > record.hot_ticks {
-      :cyan
-    } else if record.hot_ticks > 0 {
-      :yellow
-    } else {
-      :usual
+    color: tui.Color = match advice.main_trouble(record) {
+      some(:too_cold) => :cyan
+      some(:too_hot) => :yellow
+      none => :usual
     }
 
     title = "{plan.number(room)} {resident.habits(room).name}"

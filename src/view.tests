@@ -643,6 +643,8 @@ test "after any storm, the advice agrees with the table, and can be followed wit
   is_cold = advice.contains(", too cold for {hours_text(cold)} hours. ")
   is_hot = advice.contains(", too hot for {hours_text(hot)} hours. ")
   expect is_cold == (cold >= hot) and is_hot == (cold < hot)
+  row_color = color_of(game.frame(), "{101 + room} {resident.habits(room).name}")
+  expect row_color == if is_cold { :cyan } else { :yellow }
 
   valve = valves_now[room]
   expect advice.ends_with(". Try opening its valve.") == (is_cold and valve < 9)
