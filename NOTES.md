@@ -56,3 +56,7 @@
 - The thermostat's setting is fixed. Uncomfortable hours are counted for each room and added up, so one hour with three cold rooms is three hours.
 - "Try turning down the warmer rooms." stays, even if their valves are shut.
 - The logbook's `o` goes by the reports. A window that's shut in a column's first step gives none, though the plan still shows it open at that column's starting time.
+- The closing advice is a rule of thumb, and may not help.
+- Every valve at 1 with a fast pump may earn "Well balanced", since the flows are nearly even.
+- Oil that's exactly halfway between two tenths may print either way.
+- Declining `n` leads to the floor plan, and starting again selects 101.

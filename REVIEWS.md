@@ -1,4 +1,5 @@
 # Reviews
+The owner has decided all eight questions in the two reviews of 2027-01-07, and NOTES.md has the rules as they stand.
 
 ## 2027-01-07, at d9f66e7
 **No bug found.**
