@@ -44,15 +44,16 @@ The storm passes in ticks of six minutes. Residents, the thermostat and the reco
 - **Reports.** There's one for each 24 hours, which holds just what happened in them. No later tick rewrites it. The days add up to the whole storm, in oil and in each room's hours and complaints.
 - **The logbook.** There's a column for each two hours, from their first tick on. A day's columns add up to its report, or to the day so far, in oil and in each room's hours and complaints, however often you've gone back. A cell's temperature is outside 18° to 24° just when that room had uncomfortable time in that column. No later tick rewrites a complete column. Opening the logbook, moving in it, being offered to go back and closing it change nothing in the storm.
 - **Going back.** The building, its residents and its records are exactly as they were when that column began, apart from the controls. The columns and news from before then are kept as they are, and the rest go. The game is paused on the floor plan, with the same pace, selected place and last tries.
+- **Declining to quit.** Opening the question and closing it leaves the whole game as it was, on the same page, and no tick changes anything in between. That other keys do nothing there is only tested.
 - **Advice.** It picks the room with the most uncomfortable hours, or the lower number in a tie, and picks none if nobody was uncomfortable. It gives that room's cold hours or its hot hours, whichever are more. It never says to open that room's valve if it's wide open, or to turn it down if it's shut or the room was too cold. Nothing proves that the advice helps, and following it can make the next storm worse.
-- **The clock.** A tick does nothing to the building while the game is paused or a page is open. Otherwise the storm moves on until it's over. Each morning pauses the game and brings up the report on the day that has just ended. No tick moves a valve, the pump or the thermostat.
+- **The clock.** A tick does nothing while the game is paused or a page is open. Otherwise the storm moves on until it's over. Each morning pauses the game and brings up the report on the day that has just ended. No tick moves a valve, the pump or the thermostat.
 - **Colors.** The color for a temperature is blue below 18°, green from 18° to 22°, green or yellow from there to 24°, and orange or red above that.
 
-The proofs cover what the game works out and records. What each key does and what reaches the screen, including the summary's advice, are only tested. The proofs also take three things on trust: the rounding of a temperature to tenths, the weather, and the amounts of oil for each fire, pump speed and loss of heat.
+The proofs cover what the game works out and records. What each key does and what reaches the screen, including the summary's verdict and advice, are only tested. The proofs also take three things on trust: the rounding of a temperature to tenths, the weather, and the amounts of oil for each fire, pump speed and loss of heat.
 
 ## What's only tested
 - The three things that the proofs take on trust.
-- Turning a valve down gives its own radiator less. The pressures round the loop add up, near rooms get more than far ones when every valve is open, and a faster pump gives every open radiator more.
+- Turning a valve down gives its own radiator less, and the pump moves less in all, though rounding can hide that from room 107 on. The pressures round the loop add up, near rooms get more than far ones when every valve is open, and a faster pump gives every open radiator more.
 - The building's heat is accounted for, to within rounding. The fire heats only the water, a flow carries heat only to its own room, and a window or a door acts only where it is. The water stays between 0° and 95°.
 - The relief valve's loss is just the heat that would take the water past 95°, without the chimney's, and is never more than the burner's oil.
 - When a resident shuts the window, props or closes the door, and how a comfortable spell puts a complaint off.
@@ -62,10 +63,13 @@ The proofs cover what the game works out and records. What each key does and wha
 - That after going back, the storm, its logbook and its news go on just as in a game that went straight through.
 - Which finish of a day or of the storm is the last try.
 - How fast the clock runs, and that it stops while the window is too small.
+- That no key but Ctrl-C ends the game or discards any of it without a question first, unless the window is too small.
+- Which verdict the summary gives, for its hours and its fuel. That each row in a report has the color of its room's trouble, so the worst room's agrees with the advice.
+- That a room has `!!` just when it has complained in the last hour.
 - The keys, the news and all that's on the screen. That includes that each room is drawn with its own color, valve, flow, window and door, that its flow bar stands out in every color, that each report prints its own day and the one before, and that its printed totals are the sums of its printed rows. It also includes the relief valve's line and when it's left out, each cell of the logbook and its color, which column the arrows select, and which controls `k` and `o` take.
 
 ## What's checked as it runs
 Overflow, indexes, that each temperature and loss of heat is a finite number, that a tick's loss is between nothing and its burner's oil, and that the building isn't ticked past the storm's end. The proofs are about ticks that pass those checks.
 
 ## The code
-src/dorm.stet runs the building a tick at a time, from the rules in pipes, boiler, heat, resident, weather and ledger. src/advice.stet chooses the closing advice. src/logbook.stet keeps the columns, each with the building as it began, and src/tries.stet keeps the last tries. src/app.stet holds the state of the interface, and src/view.stet and the other views draw it. The valves' and the logbook's proofs are in src/proofs/, and some of the valves' numbers have to follow if the constants in src/pipes.stet change.
+src/dorm.stet runs the building a tick at a time, from the rules in pipes, boiler, heat, resident, weather and ledger. src/advice.stet judges each room's trouble and chooses the closing advice. src/logbook.stet keeps the columns, each with the building as it began, and src/tries.stet keeps the last tries. src/app.stet holds the state of the interface, and src/view.stet and the other views draw it. The valves' and the logbook's proofs are in src/proofs/, and some of the valves' numbers have to follow if the constants in src/pipes.stet change.
