@@ -11,11 +11,20 @@ const down = "\x1b[B"
 const right = "\x1b[C"
 const left = "\x1b[D"
 
+// Sets the valves of 101 to 112 to 3 3 4 3 4 4 4 4 5 5 6 6, the pump to 3 and the thermostat in the
+// hall. It goes east along the odd rooms, and comes back along the even ones.
+const nearly_balancing_keys = "3{right}4{right}4{right}4{right}5{right}6"
+  + "{down}t]{down}"
+  + "6{left}5{left}4{left}4{left}3{left}3"
+
 type Game { app: App, session: ui.Session }
+
+// A game as the program starts it, with the briefing open.
+fn Game.at_briefing() -> Game { Game { app: App.new(), session: ui.Session.new((80, 24)) } }
 
 // Starts a game, with the floor plan showing.
 fn Game.new() -> Game {
-  var game = Game { app: App.new(), session: ui.Session.new((80, 24)) }
+  var game = Game.at_briefing()
   game.press("\r")
   game
 }
@@ -28,6 +37,13 @@ fn Game.screen(edit self) -> Text { @frame().text() }
 
 fn Game.press(edit self, keys: Str) {
   @session.send_keys(keys)
+  _ = @frame()
+}
+
+// Presses the chosen one of the keys that the screen listens for, but never agrees to quit.
+fn Game.press_drawn_key(edit self, choice: u8) {
+  keys = @session.active_events().filter(event => event != :key(:char('y'), :plain))
+  @session.send_event(keys[choice % keys.size])
   _ = @frame()
 }
 
@@ -57,6 +73,11 @@ test "keys turn the selected room's valve, between its stops" {
   expect after("+").app.dorm.controls.valves[0] == 9
   expect after("0-=").app.dorm.controls.valves[0] == 1
   expect after("{down}3-").app.dorm.controls == App.new().dorm.controls
+}
+
+test "a round of the building sets each room's own valve" {
+  expect after(nearly_balancing_keys).app.dorm.controls
+    == Controls { valves: [3, 3, 4, 3, 4, 4, 4, 4, 5, 5, 6, 6], pump: 3, thermostat: :hall }
 }
 
 test "the flows on the plan follow a valve at once" {
@@ -155,10 +176,14 @@ fn Game.run_to_morning(edit self) {
   while @app.is_running() { @app.tick() }
 }
 
-fn finished_game(keys: Str) -> Game {
-  var game = after(keys)
-  for _ in 0..5 { game.run_to_morning() }
-  game
+// Plays the rest of the storm, and leaves its last morning's report open.
+fn Game.run_to_end(edit self) {
+  while not @app.dorm.is_over() { @run_to_morning() }
+}
+
+fn Game.run_to_summary(edit self) {
+  @run_to_end()
+  @press("\r")
 }
 
 // The numbers in the table's row that has this title, in tenths for the hours.
@@ -210,10 +235,13 @@ test "the totals on each report are the sums of its rows" {
   expect_rows_to_add_up(game.screen(), game.app.dorm.whole_storm)
 }
 
-// Whether a dialog has this line, with nothing else on it.
-fn has_line(screen: Str, text: Str) -> Bool {
-  screen.lines().any(line => line.replace("│", "").trim() == text)
+// Each line's own text, without a dialog's frame or the space around it.
+fn bare_lines(screen: Str) -> List<Text> {
+  screen.lines().map(line => copy line.replace("│", "").trim())
 }
+
+// Whether the screen has this line, with nothing else on it.
+fn has_line(screen: Str, text: Str) -> Bool { bare_lines(screen).any(line => line == text) }
 
 // A day's figures as a report gives them, worked out from its rooms.
 fn figures_of(day: Ledger) -> Text {
@@ -287,10 +315,8 @@ test "in a report, a cold room's row is cyan and a hot one's yellow" {
 }
 
 test "the summary compares the caretaker's storm with one that's left alone" {
-  var game = finished_game(
-    "3{right}4{right}4{right}4{right}5{right}6{down}t]{down}6{left}5{left}4{left}4{left}3{left}3"
-  )
-  game.press("\r")
+  var game = after(nearly_balancing_keys)
+  game.run_to_summary()
   screen = game.screen()
   expect has_line(screen, "Left alone: 299.7 L, 422.5 hours, 74 complaints.")
   expect not screen.contains("Fuel burned 299.7 L") and screen.contains("Well balanced")
@@ -331,7 +357,8 @@ test "the arrows go through the reports that there are" {
   game.press(left + left)
   expect game.app.page == :report(0)
 
-  game = finished_game("")
+  game = Game.new()
+  game.run_to_end()
   game.press(right + right)
   expect game.app.page == :summary
   game.press(left)
@@ -339,8 +366,8 @@ test "the arrows go through the reports that there are" {
 }
 
 test "a game that's left alone matches the summary's comparison, and then time stops" {
-  var game = finished_game("")
-  game.press("\r")
+  var game = Game.new()
+  game.run_to_summary()
   records = game.app.dorm.whole_storm
   hours = hours_text(records.total().uncomfortable_ticks())
   expect game.screen()
@@ -394,7 +421,9 @@ test "the game opens with the briefing, which ? brings back, and time waits behi
 }
 
 test "starting again clears the records, and keeps the controls only if asked to" {
-  var kept = finished_game("3]t"), original = finished_game("3]t")
+  var kept = after("3]t")
+  kept.run_to_end()
+  var original = copy kept
   controls = kept.app.dorm.controls
   kept.press("nk")
   original.press("no")
@@ -424,8 +453,8 @@ test "looking at a page and putting it away changes nothing in the game" {
 }
 
 test "the storm can be started again from its summary" {
-  var game = finished_game("")
-  game.press("\r")
+  var game = Game.new()
+  game.run_to_summary()
   expect game.app.page == :summary
   game.press("no")
   expect game.app.dorm == Dorm.new() and game.app.page is none
@@ -434,9 +463,7 @@ test "the storm can be started again from its summary" {
 test "any keys, at any time in the storm, leave a screen that fits" (choices: List<u8>) {
   var game = Game.new()
   for choice in choices.first_items(40) {
-    events = game.keys_to_play_on()
-    game.session.send_event(events[choice % events.size])
-    _ = game.frame()
+    game.press_drawn_key(choice)
     if choice % 3 == 0 and game.app.page is none and game.app.is_paused { game.press(" ") }
     for _ in 0..choice { game.app.tick() }
     expect not game.screen().contains("…")
@@ -451,8 +478,7 @@ test "until the storm is over, any key that changes the game changes the screen"
     if game.app.dorm.is_over() { break }
     screen_before = game.screen()
     app_before = game.app
-    events = game.keys_to_play_on()
-    game.session.send_event(events[choice % events.size])
+    game.press_drawn_key(choice)
     screen = game.screen()
     expect game.app == app_before or screen != screen_before
 
@@ -468,10 +494,9 @@ test "until the storm is over, any key that changes the game changes the screen"
 
 test "news goes stale after six hours" {
   // With the thermostat in the hall and the valves turned down, the last day is uneventful.
-  var game = finished_game(
-    "3{right}4{right}4{right}4{right}5{right}6{down}t]{down}6{left}5{left}4{left}4{left}3{left}3"
-  )
-  game.press("\r\r")
+  var game = after(nearly_balancing_keys)
+  game.run_to_summary()
+  game.press("\r")
   latest = game.app.news.last() else panic("someone propped a door")
   expect 1200 - latest.at > 60 and game.screen().contains("All quiet")
 }
@@ -512,15 +537,13 @@ test "a larger window has the same game in its middle, and nothing around it" (
 fn summary_after(controls: Controls) -> Game {
   var game = Game.new()
   game.app.restart(controls)
-  for _ in 0..5 { game.run_to_morning() }
-  game.press("\r")
+  game.run_to_summary()
   game
 }
 
 // What the summary says between its figures and its keys.
 fn Game.closing_lines(edit self) -> List<Text> {
-  screen = @screen()
-  lines = screen.lines().map(line => copy line.replace("│", "").trim())
+  lines = bare_lines(@screen())
   figures = lines.find_where(line => line.starts_with("Left alone: ")) else panic("no summary")
   keys = lines.find_where(line => line.starts_with("enter go on")) else panic("no keys")
   lines[figures + 1..keys].filter(line => not line.is_empty())
@@ -803,7 +826,8 @@ test "from a report, the logbook opens at that day's last column" {
 }
 
 test "the logbook closes to where it was opened, and nothing has changed" {
-  var game = finished_game("3]")
+  var game = after("3]")
+  game.run_to_end()
   game.press(each("", left, "\r", "\r\r"))
   (screen, before) = (game.screen(), game.app)
   expect screen.contains("l logbook")
@@ -930,11 +954,6 @@ test "going back after the storm brings back the building as it was, and it ends
   game.run_to_summary()
   expect has_line(game.screen(), "Fuel burned 299.7 L   Uncomfortable hours 422.5   Complaints 74")
   expect has_line(game.screen(), "Last try: 299.7 L, 422.5 hours, 74 complaints.")
-}
-
-fn Game.run_to_summary(edit self) {
-  while not @app.dorm.is_over() { @run_to_morning() }
-  @press("\r")
 }
 
 test "going back pauses the clock, and keeps the pace and the selected place" {
@@ -1080,7 +1099,7 @@ fn Game.losses(edit self) -> Text {
   var losses = List<Text>()
   for above in ["Left alone: "] + List.filled(5, "The pump's generator took ") {
     screen = @screen()
-    lines = screen.lines().map(line => copy line.replace("│", "").trim())
+    lines = bare_lines(screen)
     row = lines.find_where(line => line.starts_with(above)) else panic("no line says {above}")
     (liters, _) = lines[row + 1].trim_prefix("The relief valve threw away ").cut(' ')
     has_loss = lines[row + 1] == relief_line(liters)
@@ -1170,8 +1189,7 @@ test "a page loses the blank row above its keys only if it has both a loss and a
   }
 
   game.press(each("", left.repeat(3)))
-  screen = game.screen()
-  lines = screen.lines().map(line => copy line.replace("│", "").trim())
+  lines = bare_lines(game.screen())
   keys = lines.find_where(line => line.starts_with("enter go on")) else panic("no keys")
   expect lines[keys - 1].is_empty() == not (has_loss and has_last_try)
 }
@@ -1187,9 +1205,9 @@ test "going back discards the losses of the discarded hours" {
 fn Game.expect_quit_question(edit self) {
   expect not @session.has_quit()
   dialog = @dialog()
-  lines = dialog.lines()
-  expect lines[0].starts_with(" Quit? ─")
-  expect lines[1..lines.size - 1].map(line => copy line.replace("│", "").trim()) == [
+  lines = bare_lines(dialog)
+  expect dialog.starts_with(" Quit? ─")
+  expect lines[1..lines.size - 1] == [
     "Nothing is saved. The storm, its logbook and your last tries will be lost.",
     "",
     "y    quit",
@@ -1198,7 +1216,7 @@ fn Game.expect_quit_question(edit self) {
 }
 
 test "q asks first, even if it's pressed twice, and y quits" {
-  var game = Game { app: App.new(), session: ui.Session.new((80, 24)) }
+  var game = Game.at_briefing()
   opening = game.screen()
   game.press("qq")
   game.expect_quit_question()
@@ -1228,7 +1246,8 @@ test "the clock stops behind the question about quitting, and runs on after it" 
 }
 
 test "declining to quit leads back to the same page, which still closes as it would have" {
-  var game = finished_game("")
+  var game = Game.new()
+  game.run_to_end()
   game.press("q")
   game.expect_quit_question()
   game.press("\r")
@@ -1255,20 +1274,13 @@ test "if the window shrinks while it's asking about quitting, only q quits" {
   expect game.session.has_quit()
 }
 
-// The keys that the screen listens for, apart from the one that agrees to quit.
-fn Game.keys_to_play_on(self) -> List<tui.Event> {
-  @session.active_events().filter(event => event != :key(:char('y'), :plain))
-}
-
 // A game that has begun its second day, and has then been played with these keys and waits.
 fn played_with(choices: [u8]) -> Game {
   var game = Game.new()
   game.run_to_morning()
   game.press("\r ")
   for choice in choices.first_items(20) {
-    events = game.keys_to_play_on()
-    game.session.send_event(events[choice % events.size])
-    _ = game.frame()
+    game.press_drawn_key(choice)
     for _ in 0..choice { game.app.tick() }
   }
 
@@ -1378,8 +1390,8 @@ test "after any storm, praise for its comfort gives way just when it shows more 
 // The briefing as it's read on the screen, with its lines run together.
 fn Game.briefing_words(edit self) -> Text {
   @press("?")
-  dialog = @dialog().replace("│", " ")
-  dialog.words().map(word => copy word).join(" ")
+  text = bare_lines(@dialog()).join(" ")
+  text.words().map(word => copy word).join(" ")
 }
 
 test "the briefing says what the plan shows when a valve is turned down" {
