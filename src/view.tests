@@ -1,64 +1,13 @@
-// A Session runs the view with no terminal.
 import extra/tui { Frame, Run }
 import ./dorm { Dorm }
+import ./helpers/game {
+  Game, after, down, left, nearly_balancing_keys, played_with, right, summary_after, up,
+}
+import ./helpers/screen { bare_lines, color_of, has_line }
 import ./ledger { liters_text }
 import ./palette
 import ./pipes
 import ./resident
-
-const up = "\x1b[A"
-const down = "\x1b[B"
-const right = "\x1b[C"
-const left = "\x1b[D"
-
-// Sets the valves of 101 to 112 to 3 3 4 3 4 4 4 4 5 5 6 6, the pump to 3 and the thermostat in the
-// hall. It goes east along the odd rooms, and comes back along the even ones.
-const nearly_balancing_keys = "3{right}4{right}4{right}4{right}5{right}6"
-  + "{down}t]{down}"
-  + "6{left}5{left}4{left}4{left}3{left}3"
-
-type Game { app: App, session: ui.Session }
-
-// A game as the program starts it, with the briefing open.
-fn Game.at_briefing() -> Game { Game { app: App.new(), session: ui.Session.new((80, 24)) } }
-
-// Starts a game, with the floor plan showing.
-fn Game.new() -> Game {
-  var game = Game.at_briefing()
-  game.press("\r")
-  game
-}
-
-fn Game.frame(edit self) -> Frame {
-  @session.render((edit provider) => with ui.View = edit provider { show(edit @app) })
-}
-
-fn Game.screen(edit self) -> Text { @frame().text() }
-
-fn Game.press(edit self, keys: Str) {
-  @session.send_keys(keys)
-  _ = @frame()
-}
-
-// Presses the chosen one of the keys that the screen listens for, but never agrees to quit.
-fn Game.press_drawn_key(edit self, choice: u8) {
-  keys = @session.active_events().filter(event => event != :key(:char('y'), :plain))
-  @session.send_event(keys[choice % keys.size])
-  _ = @frame()
-}
-
-fn Game.wait(edit self, time: Duration) {
-  for _ in 0..time.ms() / 60 {
-    @session.advance(60ms)
-    _ = @frame()
-  }
-}
-
-fn after(keys: Str) -> Game {
-  var game = Game.new()
-  game.press(keys)
-  game
-}
 
 test "the arrows select each room and the hall, and stop at the walls" {
   expect after("{left}{up}").app.selected() == :room(0)
@@ -169,23 +118,6 @@ test "the news has every complaint that the records do" {
   expect game.app.news.count(item => item.deed is :complains) == game.app.dorm.today.complaints > 0
 }
 
-// Runs the clock until a report stops it. It skips the drawing, which is most of the work.
-fn Game.run_to_morning(edit self) {
-  if @app.page is not none { @press("\r") }
-  @press(" ")
-  while @app.is_running() { @app.tick() }
-}
-
-// Plays the rest of the storm, and leaves its last morning's report open.
-fn Game.run_to_end(edit self) {
-  while not @app.dorm.is_over() { @run_to_morning() }
-}
-
-fn Game.run_to_summary(edit self) {
-  @run_to_end()
-  @press("\r")
-}
-
 // The numbers in the table's row that has this title, in tenths for the hours.
 fn row_numbers(screen: Str, title: Str) -> List<Int> {
   line =
@@ -234,14 +166,6 @@ test "the totals on each report are the sums of its rows" {
   expect game.screen().contains("The whole storm")
   expect_rows_to_add_up(game.screen(), game.app.dorm.whole_storm)
 }
-
-// Each line's own text, without a dialog's frame or the space around it.
-fn bare_lines(screen: Str) -> List<Text> {
-  screen.lines().map(line => copy line.replace("│", "").trim())
-}
-
-// Whether the screen has this line, with nothing else on it.
-fn has_line(screen: Str, text: Str) -> Bool { bare_lines(screen).any(line => line == text) }
 
 // A day's figures as a report gives them, worked out from its rooms.
 fn figures_of(day: Ledger) -> Text {
@@ -297,13 +221,6 @@ test "a report's columns and rows are headed by what they hold" {
   screen = game.screen()
   expect has_line(screen, "Room           Hours cold    Hours hot  Window open   Complaints")
   expect screen.contains("│ 101 Ada ") and screen.contains("│ 112 Lena ")
-}
-
-// The color of the writing that holds this text.
-fn color_of(frame: Frame, text: Str) -> tui.Color {
-  runs = frame.runs().flat_map(row => row)
-  run = runs.first_where(each => each.text.contains(text)) else panic("it doesn't show {text}")
-  run.style.color
 }
 
 test "in a report, a cold room's row is cyan and a hot one's yellow" {
@@ -533,14 +450,6 @@ test "a larger window has the same game in its middle, and nothing around it" (
   }
 }
 
-// A game at its summary, after a storm in which nobody touched these controls.
-fn summary_after(controls: Controls) -> Game {
-  var game = Game.new()
-  game.app.restart(controls)
-  game.run_to_summary()
-  game
-}
-
 // What the summary says between its figures and its keys.
 fn Game.closing_lines(edit self) -> List<Text> {
   lines = bare_lines(@screen())
@@ -554,12 +463,6 @@ test "a caretaker who overdid the near valves is told to open one" {
   expect has_line(game.screen(), "Fuel burned 212.7 L   Uncomfortable hours 741.9   Complaints 234")
   expect game.closing_lines()
     == ["A hard week.", "Worst was 106, too cold for 117.6 hours. Try opening its valve."]
-}
-
-// Selects a room on the floor plan, and types its valve's notch.
-fn Game.set_valve(edit self, room: plan.Room, valve: pipes.Valve) {
-  @press(up.repeat(2) + left.repeat(5) + right.repeat(room / 2) + down.repeat(room % 2 * 2))
-  @press("{valve}")
 }
 
 test "a cold room whose valve is wide open needs the others turned down" {
@@ -674,17 +577,6 @@ test "after any storm, the advice agrees with the table, and can be followed wit
   expect advice.ends_with(". Try turning down the warmer rooms.") == (is_cold and valve == 9)
   expect advice.ends_with(". Try turning its valve down.") == (is_hot and valve > 0)
   expect advice.ends_with(". Its valve is now shut.") == (is_hot and valve == 0)
-}
-
-// Runs the clock to this tick, putting aside the reports on the way, and then pauses it.
-fn Game.run_to(edit self, now: clock.Tick) {
-  while @app.dorm.now < now {
-    if @app.page is not none { @press("\r") }
-    if @app.is_paused { @press(" ") }
-    @app.tick()
-  }
-
-  @press(if @app.is_paused { "" } else { " " })
 }
 
 // The logbook's grid as a player reads it: the headings, and then each room's cells.
@@ -1026,13 +918,6 @@ test "going back to 07:00 keeps the report on the day just ended, and doesn't op
   expect game.screen().contains("│ Thursday 05:00: ")
 }
 
-// The page that's open, without what shows behind it.
-fn Game.dialog(edit self) -> Text {
-  screen = @screen()
-  (_, some(from_top)) = screen.cut_text("╭") else panic("no page is open")
-  from_top.cut_text("╯").0
-}
-
 test "only the days that were finished again have a last try, and the fullest pages fit" {
   var game = balanced_from_wednesday()
   screen = game.screen()
@@ -1272,20 +1157,6 @@ test "if the window shrinks while it's asking about quitting, only q quits" {
   expect game.screen().contains("press q to quit") and not game.session.has_quit()
   game.press("q")
   expect game.session.has_quit()
-}
-
-// A game that has begun its second day, and has then been played with these keys and waits.
-fn played_with(choices: [u8]) -> Game {
-  var game = Game.new()
-  game.run_to_morning()
-  game.press("\r ")
-  for choice in choices.first_items(20) {
-    game.press_drawn_key(choice)
-    for _ in 0..choice { game.app.tick() }
-  }
-
-  _ = game.frame()
-  game
 }
 
 fn Game.is_asking(edit self) -> Bool {
