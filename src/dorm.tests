@@ -1,10 +1,5 @@
+import ./helpers/samples { balanced }
 import ./pipes { Valve }
-
-const balanced = Controls {
-  valves: [3, 3, 4, 3, 4, 4, 5, 4, 5, 5, 7, 6],
-  pump: 3,
-  thermostat: :hall,
-}
 
 // Wednesday morning, when the north gale is at its height.
 const height_of_storm = 480

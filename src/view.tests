@@ -1,8 +1,12 @@
-import extra/tui { Frame, Run }
+import extra/tui { Run }
 import ./dorm { Dorm }
 import ./helpers/game {
   Game, after, down, left, nearly_balancing_keys, played_with, right, summary_after, up,
 }
+import ./helpers/report_page {
+  closing_lines, expect_whole_report, figures_of, relief_sentence, row_numbers,
+}
+import ./helpers/samples { balanced }
 import ./helpers/screen { bare_lines, color_of, has_line }
 import ./ledger { liters_text }
 import ./palette
@@ -118,119 +122,6 @@ test "the news has every complaint that the records do" {
   expect game.app.news.count(item => item.deed is :complains) == game.app.dorm.today.complaints > 0
 }
 
-// The numbers in the table's row that has this title, in tenths for the hours.
-fn row_numbers(screen: Str, title: Str) -> List<Int> {
-  line =
-    screen.lines().first_where(each => each.contains("│ {title} ")) else panic("no row {title}")
-  line.replace(".", "")
-    .words()
-    .filter_map(word => word.to_int())
-    .last_items(4)
-    .map(number => number)
-}
-
-fn expect_rows_to_add_up(screen: Str, records: Ledger) {
-  rows = List.filled_by(12, room => row_numbers(screen, "{101 + room}"))
-  for room, record in records.rooms {
-    expect rows[room]
-      == [record.cold_ticks, record.hot_ticks, record.window_ticks, record.complaints]
-  }
-
-  totals = List.filled_by(4, column => rows.sum(row => row[column]))
-  expect row_numbers(screen, "Total") == totals
-  hours = hours_text(totals[0] + totals[1])
-  expect screen.contains("Uncomfortable hours {hours}   Complaints {totals[3]} ")
-  expect screen.contains("Fuel burned {liters_text(records.burner_oil + records.pump_oil)} ")
-  expect not screen.contains("…")
-}
-
-test "the morning report stops the clock, and the game is paused after it" {
-  var game = after("rf ")
-  game.wait(16s)
-  expect game.screen().contains("Tuesday morning: day 1 of 5") and game.app.dorm.now == 240
-  expect game.screen().contains("Forecast: A blizzard from the north")
-  game.press("0 \r")
-  expect game.screen().contains("PAUSED") and game.app.dorm.controls.valves[0] == 9
-  game.press("r")
-  expect game.app.page == :report(0)
-}
-
-test "the totals on each report are the sums of its rows" {
-  var game = after(each("", "t", "0{right}0[", "{down}t]]]"))
-  for day in 0..5 {
-    game.run_to_morning()
-    expect_rows_to_add_up(game.screen(), game.app.dorm.reports[day])
-  }
-
-  game.press("\r")
-  expect game.screen().contains("The whole storm")
-  expect_rows_to_add_up(game.screen(), game.app.dorm.whole_storm)
-}
-
-// A day's figures as a report gives them, worked out from its rooms.
-fn figures_of(day: Ledger) -> Text {
-  ticks = day.rooms.sum(record => record.cold_ticks + record.hot_ticks)
-  complaints = day.rooms.sum(record => record.complaints)
-  "{liters_text(day.burner_oil + day.pump_oil)}, {ticks / 10}.{ticks % 10} hours, {complaints} "
-    + if complaints == 1 { "complaint." } else { "complaints." }
-}
-
-fn expect_report_for(screen: Str, reports: [Ledger], day: Size) {
-  morning = ["Tuesday", "Wednesday", "Thursday", "Friday", "Saturday"][day]
-  expect screen.contains("{morning} morning: day {day + 1} of 5")
-  expect_rows_to_add_up(screen, reports[day])
-
-  pump_oil = ["0.2", "1.0", "3.1", "7.7", "14.9"][day]
-  expect has_line(screen, "The pump's generator took {pump_oil} L of that oil.")
-
-  if day == 0 {
-    expect not screen.contains("The day before")
-  } else {
-    expect has_line(screen, "The day before: {figures_of(reports[day - 1])}")
-  }
-
-  match ["A blizzard", "The worst of it", "Still bitter", "The wind drops"].get(day) {
-    some(forecast) => expect screen.contains("Forecast: {forecast}")
-    none => expect not screen.contains("Forecast")
-  }
-}
-
-test "each report is for its own day and recalls the one before, even when it's read later" {
-  // The pump goes up a speed each day, so no two days are alike.
-  var game = after("[")
-  for day in 0..5 {
-    if day > 0 { game.press("\r]") }
-    game.run_to_morning()
-    expect_report_for(game.screen(), game.app.dorm.reports, day)
-  }
-
-  reports = game.app.dorm.reports
-  expect Set.of(reports.map(day => figures_of(day))).size == 5
-  for day in reverse 0..4 {
-    game.press(left)
-    expect_report_for(game.screen(), reports, day)
-  }
-
-  game.press("\rr")
-  expect_report_for(game.screen(), reports, 4)
-}
-
-test "a report's columns and rows are headed by what they hold" {
-  var game = Game.new()
-  game.run_to_morning()
-  screen = game.screen()
-  expect has_line(screen, "Room           Hours cold    Hours hot  Window open   Complaints")
-  expect screen.contains("│ 101 Ada ") and screen.contains("│ 112 Lena ")
-}
-
-test "in a report, a cold room's row is cyan and a hot one's yellow" {
-  var game = after("{right}0")
-  game.run_to_morning()
-  frame = game.frame()
-  expect color_of(frame, "101 Ada     ") == :yellow and color_of(frame, "103 Chen    ") == :cyan
-  expect color_of(frame, "112 Lena    ") == :usual
-}
-
 test "the summary compares the caretaker's storm with one that's left alone" {
   var game = after(nearly_balancing_keys)
   game.run_to_summary()
@@ -264,22 +155,6 @@ test "the selected room's hot hours aren't its window's" {
   record = game.app.dorm.today.rooms[0]
   expect 0 < record.hot_ticks < record.window_ticks
   expect game.screen().contains("today 0.0 h cold, {hours_text(record.hot_ticks)} h hot, ")
-}
-
-test "the arrows go through the reports that there are" {
-  var game = Game.new()
-  for _ in 0..2 { game.run_to_morning() }
-  game.press(right)
-  expect game.app.page == :report(1)
-  game.press(left + left)
-  expect game.app.page == :report(0)
-
-  game = Game.new()
-  game.run_to_end()
-  game.press(right + right)
-  expect game.app.page == :summary
-  game.press(left)
-  expect game.app.page == :report(4)
 }
 
 test "a game that's left alone matches the summary's comparison, and then time stops" {
@@ -450,24 +325,16 @@ test "a larger window has the same game in its middle, and nothing around it" (
   }
 }
 
-// What the summary says between its figures and its keys.
-fn Game.closing_lines(edit self) -> List<Text> {
-  lines = bare_lines(@screen())
-  figures = lines.find_where(line => line.starts_with("Left alone: ")) else panic("no summary")
-  keys = lines.find_where(line => line.starts_with("enter go on")) else panic("no keys")
-  lines[figures + 1..keys].filter(line => not line.is_empty())
-}
-
 test "a caretaker who overdid the near valves is told to open one" {
   var game = summary_after(Controls { valves: [1, 1, 1, 1, 1, 1, 9, 9, 9, 9, 9, 9] })
   expect has_line(game.screen(), "Fuel burned 212.7 L   Uncomfortable hours 741.9   Complaints 234")
-  expect game.closing_lines()
+  expect closing_lines(game.screen())
     == ["A hard week.", "Worst was 106, too cold for 117.6 hours. Try opening its valve."]
 }
 
 test "a cold room whose valve is wide open needs the others turned down" {
   var game = summary_after(Controls {})
-  expect game.closing_lines() == [
+  expect closing_lines(game.screen()) == [
     "A hard week.",
     "Worst was 111, too cold for 62.8 hours. Try turning down the warmer rooms.",
   ]
@@ -476,43 +343,37 @@ test "a cold room whose valve is wide open needs the others turned down" {
 test "the advice follows a valve that's turned after the storm" {
   var game = summary_after(Controls { valves: [2, 2, 2, 2, 9, 9, 9, 9, 9, 9, 9, 9] })
   expect game.screen().contains("Uncomfortable hours 380.7 ")
-  expect game.closing_lines()
+  expect closing_lines(game.screen())
     == ["A hard week.", "Worst was 106, too hot for 93.3 hours. Try turning its valve down."]
   game.press("\r")
   game.set_valve(5, 0)
   game.press("r{right}")
-  expect game.closing_lines()
+  expect closing_lines(game.screen())
     == ["A hard week.", "Worst was 106, too hot for 93.3 hours. Its valve is now shut."]
 }
 
 test "of two rooms that tie, the lower number is the worst, and the longest advice fits" {
   var game = summary_after(Controls { valves: [0; 12] })
   for room in ["111", "112"] { expect row_numbers(game.screen(), room)[..2] == [1195, 0] }
-  expect game.closing_lines() == [
-    relief_line("210.8"),
+  expect closing_lines(game.screen()) == [
+    relief_sentence("210.8"),
     "A hard week.",
     "Worst was 111, too cold for 119.5 hours. Try opening its valve.",
   ]
   game.press("\r")
   game.set_valve(10, 9)
   game.press("r{right}")
-  expect game.closing_lines() == [
-    relief_line("210.8"),
+  expect closing_lines(game.screen()) == [
+    relief_sentence("210.8"),
     "A hard week.",
     "Worst was 111, too cold for 119.5 hours. Try turning down the warmer rooms.",
   ]
 }
 
-const balanced = Controls {
-  valves: [3, 3, 4, 3, 4, 4, 5, 4, 5, 5, 7, 6],
-  pump: 3,
-  thermostat: :hall,
-}
-
 test "a good verdict is followed by advice too" {
   var game = summary_after(balanced)
   expect game.screen().contains("Uncomfortable hours 9.6 ")
-  expect game.closing_lines() == [
+  expect closing_lines(game.screen()) == [
     "Well balanced. For the last few hours, follow the wind as it turns.",
     "Worst was 103, too hot for 5.8 hours. Try turning its valve down.",
   ]
@@ -534,7 +395,7 @@ test "a storm with no uncomfortable time has no worst room" {
     }
   }
 
-  expect game.closing_lines()
+  expect closing_lines(game.screen())
     == ["Nobody noticed that there was a storm. Can you do it on less oil?"]
 }
 
@@ -552,10 +413,10 @@ test "after any storm, the advice agrees with the table, and can be followed wit
 
   rows = List.filled_by(12, room => row_numbers(screen, "{101 + room}"))
   hours = rows.map(row => row[0] + row[1])
-  var lines = game.closing_lines()
+  var lines = closing_lines(game.screen())
   vented = game.app.dorm.whole_storm.vented_oil
   if vented >= 50 {
-    expect lines.remove(0) == relief_line((F64(vented) / 1000.0).to_fixed(1))
+    expect lines.remove(0) == relief_sentence((F64(vented) / 1000.0).to_fixed(1))
   }
 
   expect lines.size == if hours.sum() == 0 { 1 } else { 2 }
@@ -923,7 +784,7 @@ test "only the days that were finished again have a last try, and the fullest pa
   screen = game.screen()
   expect has_line(screen, "Last try: 299.7 L, 422.5 hours, 74 complaints.")
   expect has_line(screen, "Left alone: 299.7 L, 422.5 hours, 74 complaints.")
-  expect game.closing_lines()
+  expect closing_lines(game.screen())
     == ["A hard week.", "Worst was 106, too hot for 42.2 hours. Try turning its valve down."]
   expect_whole_report(screen, "The whole storm")
 
@@ -935,11 +796,6 @@ test "only the days that were finished again have a last try, and the fullest pa
     game.press(left)
     expect game.screen().contains("day {day} of 5") and not game.screen().contains("Last try")
   }
-}
-
-fn expect_whole_report(screen: Str, title: Str) {
-  expect screen.contains("╭ {title} ") and screen.contains("╯") and not screen.contains("…")
-  expect has_line(screen, "enter go on   ← → other reports   l logbook   n start again   q quit")
 }
 
 test "the last try is the most recent one, after going back and after starting again" {
@@ -972,119 +828,6 @@ test "a day or a storm that's abandoned a step before its end replaces nothing" 
   expect has_line(game.screen(), "Last try: 299.7 L, 422.5 hours, 74 complaints.")
   game.press(left)
   expect has_line(game.screen(), "Last try: {last_day}")
-}
-
-fn relief_line(liters: Str) -> Text {
-  "The relief valve threw away {liters} L of oil. Try more flow or less fire."
-}
-
-// Leafs back from the summary, and returns the liters in the relief valve's line on each of the
-// five reports and then on the summary, with "-" for a page that has no such line.
-fn Game.losses(edit self) -> Text {
-  var losses = List<Text>()
-  for above in ["Left alone: "] + List.filled(5, "The pump's generator took ") {
-    screen = @screen()
-    lines = bare_lines(screen)
-    row = lines.find_where(line => line.starts_with(above)) else panic("no line says {above}")
-    (liters, _) = lines[row + 1].trim_prefix("The relief valve threw away ").cut(' ')
-    has_loss = lines[row + 1] == relief_line(liters)
-    expect screen.count("relief") == if has_loss { 1 } else { 0 }
-    losses.insert(0, if has_loss { liters } else { "-" })
-    @press(left)
-  }
-
-  @press(right.repeat(5))
-  losses.join(" ")
-}
-
-test "a storm that's left alone throws nothing away" {
-  var game = summary_after(Controls {})
-  expect game.losses() == "- - - - - -"
-  expect has_line(game.screen(), "Fuel burned 299.7 L   Uncomfortable hours 422.5   Complaints 74")
-}
-
-const slow_pump = Controls { ..balanced, pump: 1 }
-
-test "a slow pump throws oil away on the coldest days" {
-  var game = summary_after(slow_pump)
-  expect game.losses() == "- 0.3 4.0 0.9 - 5.2"
-  expect has_line(game.screen(), "Fuel burned 237.9 L   Uncomfortable hours 195.4   Complaints 55")
-  game.press(left.repeat(3))
-  expect has_line(game.screen(), "Fuel burned 62.6 L   Uncomfortable hours 23.9   Complaints 6")
-}
-
-test "a faster pump ends the losses, and the earlier reports keep theirs" {
-  var game = Game.new()
-  game.app.restart(slow_pump)
-  for _ in 0..3 { game.run_to_morning() }
-  expect has_line(game.screen(), relief_line("4.0"))
-  game.press("\r]")
-  expect game.screen().contains("Thursday 07:00")
-  game.run_to_summary()
-  expect game.losses() == "- 0.3 4.0 - - 4.3"
-  expect has_line(game.screen(), "Fuel burned 237.3 L   Uncomfortable hours 49.0   Complaints 9")
-}
-
-test "with every valve shut, the storm's loss is added up before the days' are rounded" {
-  var game = summary_after(Controls { valves: [0; 12] })
-  expect game.losses() == "42.1 42.4 42.0 41.9 42.5 210.8"
-  expect has_line(
-    game.screen(),
-    "Fuel burned 316.8 L   Uncomfortable hours 1428.5   Complaints 424",
-  )
-  for _ in 0..5 {
-    game.press(left)
-    expect game.screen().contains("Fuel burned 63.4 L ")
-  }
-}
-
-test "a loss that's too small for a line still counts toward the storm's" {
-  var game = summary_after(Controls { valves: [1; 12], thermostat: :room(4) })
-  expect game.losses() == "- - 0.1 - - 0.2"
-}
-
-test "a second try that throws oil away still shows every line of every page" {
-  var game = summary_after(each(slow_pump, Controls { valves: [0; 12] }))
-  (losses, closing_lines) = (game.losses(), game.closing_lines())
-  game.press("nk")
-  game.run_to_summary()
-  expect game.losses() == losses and game.closing_lines() == closing_lines
-  expect_whole_report(game.screen(), "The whole storm")
-  expect_rows_to_add_up(game.screen(), game.app.dorm.whole_storm)
-  expect has_line(game.screen(), "Last try: {figures_of(game.app.dorm.whole_storm)}")
-
-  for day in reverse 0..5 {
-    game.press(left)
-    (screen, report) = (game.screen(), game.app.dorm.reports[day])
-    expect_whole_report(screen, report_view.morning_title(day))
-    expect_rows_to_add_up(screen, report)
-    expect has_line(screen, "Last try: {figures_of(report)}")
-    expect screen.contains("The day before: ") == (day > 0)
-    expect screen.contains("Forecast: ") == (day < 4)
-  }
-}
-
-test "a page loses the blank row above its keys only if it has both a loss and a last try" {
-  (controls, has_loss) = each((slow_pump, true), (balanced, false))
-  has_last_try = each(false, true)
-  var game = summary_after(controls)
-  if has_last_try {
-    game.press("nk")
-    game.run_to_summary()
-  }
-
-  game.press(each("", left.repeat(3)))
-  lines = bare_lines(game.screen())
-  keys = lines.find_where(line => line.starts_with("enter go on")) else panic("no keys")
-  expect lines[keys - 1].is_empty() == not (has_loss and has_last_try)
-}
-
-test "going back discards the losses of the discarded hours" {
-  var game = summary_after(slow_pump)
-  game.press("\r]l" + up.repeat(2) + right + "bk")
-  expect game.screen().contains("Thursday 07:00")
-  game.run_to_summary()
-  expect game.losses() == "- 0.3 4.0 - - 4.3"
 }
 
 fn Game.expect_quit_question(edit self) {
@@ -1202,30 +945,30 @@ const more_oil = "More comfortable, but it took more oil than leaving it alone."
 test "a storm that burned more oil than one left alone isn't called much better" {
   var game = summary_after(Controls { valves: [7; 12], pump: 5, thermostat: :hall })
   expect has_line(game.screen(), "Fuel burned 308.5 L   Uncomfortable hours 197.2   Complaints 31")
-  expect game.closing_lines()
+  expect closing_lines(game.screen())
     == [more_oil, "Worst was 102, too hot for 44.5 hours. Try turning its valve down."]
 }
 
 test "a hard week is still one if it burned more oil too" {
   var game = summary_after(Controls { pump: 5, thermostat: :hall })
   expect has_line(game.screen(), "Fuel burned 312.7 L   Uncomfortable hours 298.2   Complaints 61")
-  expect game.closing_lines()[0] == "A hard week."
+  expect closing_lines(game.screen())[0] == "A hard week."
 }
 
 test "the verdict goes by the fuel as it's printed" {
   var same = summary_after(Controls { valves: [2, 4, 4, 4, 3, 4, 5, 3, 6, 5, 7, 5], pump: 5 })
   expect has_line(same.screen(), "Fuel burned 299.7 L   Uncomfortable hours 112.2   Complaints 21")
-  expect same.closing_lines()[0].starts_with("Much better.")
+  expect closing_lines(same.screen())[0].starts_with("Much better.")
 
   var more = summary_after(Controls { valves: [2, 4, 4, 4, 3, 4, 5, 3, 7, 5, 6, 5], pump: 5 })
   expect has_line(more.screen(), "Fuel burned 299.8 L   Uncomfortable hours 111.1   Complaints 19")
-  expect more.closing_lines()[0] == more_oil
+  expect closing_lines(more.screen())[0] == more_oil
 }
 
 test "every valve at 1 with a fast pump is well balanced" {
   var game = summary_after(Controls { valves: [1; 12], pump: 4, thermostat: :hall })
   expect has_line(game.screen(), "Fuel burned 268.2 L   Uncomfortable hours 40.0   Complaints 7")
-  expect game.closing_lines()[0].starts_with("Well balanced.")
+  expect closing_lines(game.screen())[0].starts_with("Well balanced.")
 }
 
 // The fuel that the screen gives after these words, in tenths of a liter.
