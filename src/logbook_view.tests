@@ -52,6 +52,17 @@ test "the logbook has one column after two hours, and another a step later" {
   )
 }
 
+test "the logbook ends with what its marks mean, a blank row and its keys" {
+  var game = Game.new()
+  game.run_to_morning()
+  game.press("l")
+  expect game.dialog_lines().last_items(3) == [
+    "Cells: farthest from 21°   ! complaint   o window open   * controls changed",
+    "",
+    "enter close   ← → two hours   ↑ ↓ a day   b go back to here   q quit",
+  ]
+}
+
 test "from a report, the logbook opens at that day's last column" {
   var game = Game.new()
   game.run_to(500)

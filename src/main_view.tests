@@ -4,7 +4,7 @@ import ./clock { hours_text }
 import ./dorm { Controls }
 import ./helpers/game { Game, after, down, left, nearly_balancing_keys, right, up }
 import ./helpers/report_page { figures_of }
-import ./helpers/screen { color_of, has_line }
+import ./helpers/screen { bare_lines, color_of, has_line }
 import ./palette
 
 test "the arrows select each room and the hall, and stop at the walls" {
@@ -131,6 +131,17 @@ test "the selected room's hot hours aren't its window's" {
   expect game.screen().contains("today 0.0 h cold, {hours_text(record.hot_ticks)} h hot, ")
 }
 
+test "after the storm, the sky has cleared, and the line under the plan is for the whole of it" {
+  var game = Game.new()
+  game.run_to_summary()
+  game.press("\r")
+  lines = bare_lines(game.screen())
+  expect lines[1] == "The sky has cleared."
+  expect lines[19] == "101: radiator 1773 W, and in all 0.0 h cold, 25.4 h hot, 0 complaints."
+  game.press(down)
+  expect bare_lines(game.screen())[19] == "The hall has no radiator, but the bare pipes warm it."
+}
+
 test "a complaint is marked on the plan, told in the news and counted" {
   var game = after("0f ")
   expect game.screen().contains("All quiet")
@@ -148,6 +159,16 @@ test "the news has every complaint that the records do" {
   var game = after("0f ")
   game.wait(12s)
   expect game.app.news.count(item => item.deed is :complains) == game.app.dorm.today.complaints > 0
+}
+
+test "a propped door doesn't push a fresh complaint out of the news" {
+  var game = Game.new()
+  game.run_to(160)
+  latest = game.app.news.last() else panic("there's no news")
+  expect latest.sentence().starts_with("22:48 Dara in 104") and latest.deed is :props_door
+  screen = game.screen()
+  expect screen.contains("Monday 23:00")
+  expect has_line(screen, `22:18 Femi in 106, at 25.0°, complains: "I can't think in this heat."`)
 }
 
 test "news goes stale after six hours" {

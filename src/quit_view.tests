@@ -1,14 +1,11 @@
 // The question about quitting, from the floor plan and from each other page.
 import ./dorm { Controls }
 import ./helpers/game { Game, after, down, left, played_with, right, up }
-import ./helpers/screen { bare_lines }
 
 fn Game.expect_quit_question(edit self) {
   expect not @session.has_quit()
-  dialog = @dialog()
-  lines = bare_lines(dialog)
-  expect dialog.starts_with(" Quit? ─")
-  expect lines[1..lines.size - 1] == [
+  expect @dialog().starts_with(" Quit? ─")
+  expect @dialog_lines() == [
     "Nothing is saved. The storm, its logbook and your last tries will be lost.",
     "",
     "y    quit",

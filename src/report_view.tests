@@ -110,6 +110,20 @@ test "the totals on each report are the sums of its rows" {
   expect_rows_to_add_up(game.screen(), game.app.dorm.whole_storm)
 }
 
+// No rule says which way a half goes, so this only shows when an edit moves one.
+test "two days whose oil is halfway between tenths print as they always have" {
+  (controls, day, oil, printed) = each(
+    (Controls { valves: [1; 12], thermostat: :room(7) }, 4, 39_050, "39.0"),
+    (Controls { valves: [2; 12], pump: 3, thermostat: :room(2) }, 1, 51_350, "51.4"),
+  )
+
+  var game = Game.new()
+  game.app.restart(controls)
+  for _ in 0..=day { game.run_to_morning() }
+  expect game.app.dorm.reports[day].oil() == oil
+  expect game.screen().contains("Fuel burned {printed} L ")
+}
+
 test "in a report, a cold room's row is cyan and a hot one's yellow" {
   var game = after("{right}0")
   game.run_to_morning()

@@ -20,6 +20,23 @@ fn balanced_from_wednesday() -> Game {
   game
 }
 
+test "the offer to start again has three choices, and k keeps the controls but not the selection" {
+  var game = after("{right}{down}{down}3]t")
+  game.run_to_morning()
+  game.press("n")
+  expect game.dialog().starts_with(" Start the storm again? ─")
+  expect game.dialog_lines() == [
+    "k    keep my valves, pump and thermostat as they are now",
+    "o    put them back as they were originally",
+    "esc  don't start again",
+  ]
+
+  game.press("k")
+  expect game.screen().contains("Monday 07:00") and game.screen().contains("▶101 Ada   ◀")
+  expect game.app.dorm.controls
+    == Controls { valves: [9, 9, 9, 3, 9, 9, 9, 9, 9, 9, 9, 9], pump: 3, thermostat: :room(3) }
+}
+
 test "starting again clears the records, and keeps the controls only if asked to" {
   var kept = after("3]t")
   kept.run_to_end()
@@ -62,6 +79,26 @@ test "the offer to go back names the time and warns, and can be declined" {
   expect game.screen() == logbook and game.app == before
   game.press(decline)
   expect game.screen() == summary
+}
+
+test "the offer to go back gives the controls as they were then, and has three choices" {
+  var game = Game.new()
+  for room, valve in balanced.valves { game.set_valve(room, valve) }
+  game.press("{up}t]")
+  game.run_to_morning()
+  game.press("\r[lb")
+  expect game.dialog().starts_with(" Go back and try again? ─")
+  expect game.dialog_lines() == [
+    "You'll go back to Tuesday 05:00. Everything later is discarded.",
+    "",
+    "The controls then were:",
+    "Room  101 102 103 104 105 106 107 108 109 110 111 112   Pump 3",
+    "Valve   3   3   4   3   4   4   5   4   5   5   7   6   Thermostat: the hall",
+    "",
+    "k    keep my valves, pump and thermostat as they are now",
+    "o    put them back as they were then",
+    "esc  don't go back",
+  ]
 }
 
 test "going back with o undoes a valve's turn, and the day ends as if it were left alone" {

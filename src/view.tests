@@ -2,6 +2,15 @@ import ./helpers/game { Game, after, down, played_with, right }
 import ./helpers/samples { balanced }
 import ./helpers/screen { bare_lines, has_line }
 
+test "a window that's too small says what's needed, and what it has" {
+  var game = Game.at_briefing()
+  game.session.resize((79, 30))
+  expect bare_lines(game.screen()).filter(line => not line.is_empty()) == [
+    "The plan needs 80 columns and 24 rows, and has 79 and 30.",
+    "Make the window larger, or press q to quit.",
+  ]
+}
+
 test "the storm waits while the window is too small" {
   var game = after(" ")
   game.session.resize(each((79, 24), (80, 23)))

@@ -7,6 +7,7 @@ import ../dorm { Controls }
 import ../pipes
 import ../plan
 import ../view { show }
+import ./screen { bare_lines }
 
 pub const up = "\x1b[A"
 pub const down = "\x1b[B"
@@ -48,6 +49,12 @@ pub fn Game.dialog(edit self) -> Text {
   screen = @screen()
   (_, some(from_top)) = screen.cut_text("╭") else panic("no page is open")
   from_top.cut_text("╯").0
+}
+
+// The lines between that page's top and bottom.
+pub fn Game.dialog_lines(edit self) -> List<Text> {
+  lines = bare_lines(@dialog())
+  lines[1..lines.size - 1]
 }
 
 pub fn Game.press(edit self, keys: Str) {
