@@ -1,8 +1,30 @@
-// What to try next, after a storm. It's a rule of thumb about the one room that fared worst.
+// The closing words on a storm: a verdict on how it went, and what to try next.
 import ./clock { hours_text }
-import ./ledger { Ledger, Record }
+import ./dorm { Controls }
+import ./ledger { Ledger, Record, prints_as_more }
 import ./pipes { Valve, Valves }
 import ./plan { Room, room_count }
+
+// What the storm costs if the caretaker does nothing.
+pub const untouched = dorm.left_alone(Controls {})
+
+pub fn verdict(uncomfortable_ticks: Int, oil: Int) -> Str {
+  usual = untouched.total().uncomfortable_ticks()
+  if uncomfortable_ticks == 0 {
+    return "Nobody noticed that there was a storm. Can you do it on less oil?"
+  }
+
+  if uncomfortable_ticks * 2 > usual { return "A hard week." }
+  if prints_as_more(oil, untouched.oil()) {
+    return "More comfortable, but it took more oil than leaving it alone."
+  }
+
+  if uncomfortable_ticks * 10 <= usual {
+    return "Well balanced. For the last few hours, follow the wind as it turns."
+  }
+
+  "Much better. Is the thermostat somewhere that speaks for everyone?"
+}
 
 pub table Trouble | words: Str {
   too_cold        | "too cold"
@@ -33,7 +55,8 @@ pub fn main_trouble(record: Record) -> Trouble? {
   if record.cold_ticks >= record.hot_ticks { :too_cold } else { :too_hot }
 }
 
-// The valves are as they stand now, which may not be as they were in the storm.
+// This is a rule of thumb about the one room that fared worst. The valves are as they stand now,
+// which may not be as they were in the storm.
 pub fn after_storm(records: Ledger, valves: Valves) -> Advice? {
   // There's advice just when some room was uncomfortable.
   claim (result is none) == every room in 0..room_count { discomfort(records, room) <= 0 }

@@ -1,3 +1,4 @@
+import ./ledger { liters_text }
 import ./resident { Resident }
 
 // Records in which each of these rooms was cold for so many ticks, and hot for so many.
@@ -13,6 +14,22 @@ fn records_of(troubles: [(Room, Int, Int)]) -> Ledger {
 
 fn line_for(troubles: [(Room, Int, Int)], valve: Valve) -> Text? {
   after_storm(records_of(troubles), [valve; room_count])?.sentence()
+}
+
+test "the verdict follows the hours, while the oil prints as no more than 299.7 L" {
+  oil = each(0, 299_649, untouched.oil(), 299_749)
+  expect verdict(0, oil).starts_with("Nobody") and verdict(1, oil).starts_with("Well")
+  expect verdict(1500, oil).starts_with("Much")
+  expect verdict(422, oil).starts_with("Well") and verdict(423, oil).starts_with("Much")
+  expect verdict(2112, oil).starts_with("Much") and verdict(2113, oil).starts_with("A hard week")
+  expect verdict(untouched.total().uncomfortable_ticks(), oil).starts_with("A hard week")
+}
+
+test "from where the oil prints as 299.8 L, just the two middle verdicts give way" {
+  expect liters_text(299_749) == "299.7 L" and liters_text(299_750) == "299.8 L"
+  oil = each(299_750, 1_000_000)
+  expect verdict(0, oil).starts_with("Nobody") and verdict(2113, oil).starts_with("A hard week")
+  expect verdict(each(1, 422, 423, 2112), oil).starts_with("More comfortable, but")
 }
 
 test "cold and hot hours count together, but only the greater kind is given" {

@@ -55,6 +55,11 @@ pub fn Ledger.oil(self) -> Int { @burner_oil + @pump_oil }
 
 pub fn liters_text(oil: Int) -> Text { "{(F64(oil) / 1000.0).to_fixed(1)} L" }
 
+// Compares oil as the caretaker sees it, so a difference that's lost in the rounding doesn't count.
+pub fn prints_as_more(oil: Int, other: Int) -> Bool {
+  oil > other and liters_text(oil) != liters_text(other)
+}
+
 // All of the rooms together.
 pub fn Ledger.total(self) -> Record {
   claim result.complaints == @rooms.sum(record => record.complaints)

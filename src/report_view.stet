@@ -3,17 +3,14 @@ import extra/term_ui as ui
 import extra/tui { Style }
 import ./advice
 import ./clock { hours_text, ticks_per_day }
-import ./dorm { Controls, Dorm }
-import ./ledger { Ledger, Record, liters_text }
+import ./dorm { Dorm }
+import ./ledger { Ledger, Record, liters_text, prints_as_more }
 import ./plan
 import ./resident
 import ./weather
 
 const bold = Style { bold: true }
 const green = Style { color: :green }
-
-// What the storm costs if the caretaker does nothing.
-const untouched = dorm.left_alone(Controls {})
 
 pub fn morning_title(day: Size) -> Text {
   "{clock.weekday((day + 1) * ticks_per_day)} morning: day {day + 1} of {clock.storm_days}"
@@ -44,9 +41,12 @@ pub fn summary(building: Dorm, last_try: Ledger?) {
   ui.label("")
   ui.label(headline(whole_storm), style: bold)
   last_try_line(last_try)
-  ui.label("Left alone: {figures(untouched)}")
+  ui.label("Left alone: {figures(advice.untouched)}")
   relief_line(whole_storm)
-  ui.text(verdict(whole_storm.total().uncomfortable_ticks(), whole_storm.oil()), style: green)
+  ui.text(
+    advice.verdict(whole_storm.total().uncomfortable_ticks(), whole_storm.oil()),
+    style: green,
+  )
   if advice.after_storm(whole_storm, building.controls.valves) is some(next_step) {
     ui.text(next_step.sentence(), style: green)
   }
@@ -68,7 +68,7 @@ fn last_try_line(last_try: Ledger?) {
   if last_try is some(records) { ui.label("Last try: {figures(records)}") }
 }
 
-fn has_relief_line(records: Ledger) -> Bool { liters_text(records.vented_oil) != liters_text(0) }
+fn has_relief_line(records: Ledger) -> Bool { prints_as_more(records.vented_oil, 0) }
 
 fn relief_line(records: Ledger) {
   if not has_relief_line(records) { return }
@@ -79,29 +79,6 @@ fn relief_line(records: Ledger) {
 fn figures(records: Ledger) -> Text {
   hours = hours_text(records.total().uncomfortable_ticks())
   "{liters_text(records.oil())}, {hours} hours, {records.complaints.with_noun("complaint", "complaints")}."
-}
-
-fn verdict(uncomfortable_ticks: Int, oil: Int) -> Str {
-  usual = untouched.total().uncomfortable_ticks()
-  if uncomfortable_ticks == 0 {
-    return "Nobody noticed that there was a storm. Can you do it on less oil?"
-  }
-
-  if uncomfortable_ticks * 2 > usual { return "A hard week." }
-  if prints_as_more(oil, untouched.oil()) {
-    return "More comfortable, but it took more oil than leaving it alone."
-  }
-
-  if uncomfortable_ticks * 10 <= usual {
-    return "Well balanced. For the last few hours, follow the wind as it turns."
-  }
-
-  "Much better. Is the thermostat somewhere that speaks for everyone?"
-}
-
-// A difference that's lost in the rounding doesn't count, since the caretaker can't see it.
-fn prints_as_more(oil: Int, other: Int) -> Bool {
-  oil > other and liters_text(oil) != liters_text(other)
 }
 
 fn room_table(records: Ledger) {
@@ -127,27 +104,4 @@ fn record_row(title: Str, record: Record) -> Text {
 
 fn table_row(title: Str, cells: [Text]) -> Text {
   title.pad_end(12) + cells.map(cell => cell.pad_start(13)).join("")
-}
-
-test "a loss has a line from where it prints as 0.1 L" {
-  (vented, has_line) = each((0, false), (49, false), (50, true))
-  var records = Ledger.new()
-  records.note_oil(260, 4, vented)
-  expect has_relief_line(records) == has_line
-}
-
-test "the verdict follows the hours, while the oil prints as no more than 299.7 L" {
-  oil = each(0, 299_649, untouched.oil(), 299_749)
-  expect verdict(0, oil).starts_with("Nobody") and verdict(1, oil).starts_with("Well")
-  expect verdict(1500, oil).starts_with("Much")
-  expect verdict(422, oil).starts_with("Well") and verdict(423, oil).starts_with("Much")
-  expect verdict(2112, oil).starts_with("Much") and verdict(2113, oil).starts_with("A hard week")
-  expect verdict(untouched.total().uncomfortable_ticks(), oil).starts_with("A hard week")
-}
-
-test "from where the oil prints as 299.8 L, just the two middle verdicts give way" {
-  expect liters_text(299_749) == "299.7 L" and liters_text(299_750) == "299.8 L"
-  oil = each(299_750, 1_000_000)
-  expect verdict(0, oil).starts_with("Nobody") and verdict(2113, oil).starts_with("A hard week")
-  expect verdict(each(1, 422, 423, 2112), oil).starts_with("More comfortable, but")
 }

@@ -1,4 +1,5 @@
 // The morning reports, and the table and lines that they share with the summary.
+import ./dorm { Controls }
 import ./helpers/game { Game, after, down, left, right, summary_after, up }
 import ./helpers/report_page {
   closing_lines, expect_whole_report, figures_of, relief_sentence, row_numbers,
@@ -184,6 +185,13 @@ fn Game.losses(edit self) -> Text {
 
   @press(right.repeat(5))
   losses.join(" ")
+}
+
+test "a loss has a line from where it prints as 0.1 L" {
+  (vented, has_line) = each((0, false), (49, false), (50, true))
+  var records = Ledger.new()
+  records.note_oil(260, 4, vented)
+  expect has_relief_line(records) == has_line
 }
 
 test "a storm that's left alone throws nothing away" {
