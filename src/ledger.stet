@@ -74,9 +74,20 @@ pub fn Ledger.total(self) -> Record {
 
 pub fn complaints_text(count: Int) -> Text { count.with_noun("complaint", "complaints") }
 
+// The three totals that every page gives, with the fuel and the hours as they're printed.
+pub data Figures { fuel: Text, hours: Text, complaints: Int }
+
+pub fn Ledger.figures(self) -> Figures {
+  Figures {
+    fuel: liters_text(@oil()),
+    hours: hours_text(@total().uncomfortable_ticks()),
+    complaints: @complaints,
+  }
+}
+
 pub fn Ledger.totals_text(self) -> Text {
-  hours = hours_text(@total().uncomfortable_ticks())
-  "{liters_text(@oil())} of oil, {hours} uncomfortable hours, {complaints_text(@complaints)}."
+  Figures { fuel, hours, complaints } = @figures()
+  "{fuel} of oil, {hours} uncomfortable hours, {complaints_text(complaints)}."
 }
 
 test "each tick goes in its own room's record, and in the total" {

@@ -4,7 +4,7 @@ import extra/tui { Style }
 import ./advice
 import ./clock { hours_text, ticks_per_day }
 import ./dorm { Dorm }
-import ./ledger { Ledger, Record, liters_text, prints_as_more }
+import ./ledger { Figures, Ledger, Record, complaints_text, liters_text, prints_as_more }
 import ./plan
 import ./resident
 import ./weather
@@ -20,12 +20,12 @@ pub fn morning(building: Dorm, day: Size, last_try: Ledger?) {
   report = building.reports[day]
   room_table(report)
   ui.label("")
-  ui.label(headline(report), style: bold)
+  ui.label(totals_line(report), style: bold)
   last_try_line(last_try)
   ui.label("The pump's generator took {liters_text(report.pump_oil)} of that oil.")
   relief_line(report)
   if day > 0 {
-    ui.label("The day before: {figures(building.reports[day - 1])}")
+    ui.label(comparison_line("The day before", building.reports[day - 1]))
   }
 
   if weather.forecast((day + 1) * ticks_per_day) is some(forecast) {
@@ -39,9 +39,9 @@ pub fn summary(building: Dorm, last_try: Ledger?) {
   whole_storm = building.whole_storm
   room_table(whole_storm)
   ui.label("")
-  ui.label(headline(whole_storm), style: bold)
+  ui.label(totals_line(whole_storm), style: bold)
   last_try_line(last_try)
-  ui.label("Left alone: {figures(advice.untouched)}")
+  ui.label(comparison_line("Left alone", advice.untouched))
   relief_line(whole_storm)
   ui.text(
     advice.verdict(whole_storm.total().uncomfortable_ticks(), whole_storm.oil()),
@@ -59,13 +59,19 @@ fn gap_above_keys(records: Ledger, last_try: Ledger?) {
   if last_try is none or not has_relief_line(records) { ui.label("") }
 }
 
-fn headline(records: Ledger) -> Text {
-  hours = hours_text(records.total().uncomfortable_ticks())
-  "Fuel burned {liters_text(records.oil())}   Uncomfortable hours {hours}   Complaints {records.complaints}"
+fn totals_line(records: Ledger) -> Text {
+  Figures { fuel, hours, complaints } = records.figures()
+  "Fuel burned {fuel}   Uncomfortable hours {hours}   Complaints {complaints}"
+}
+
+// Another day's or storm's figures, to set beside the totals.
+fn comparison_line(heading: Str, records: Ledger) -> Text {
+  Figures { fuel, hours, complaints } = records.figures()
+  "{heading}: {fuel}, {hours} hours, {complaints_text(complaints)}."
 }
 
 fn last_try_line(last_try: Ledger?) {
-  if last_try is some(records) { ui.label("Last try: {figures(records)}") }
+  if last_try is some(records) { ui.label(comparison_line("Last try", records)) }
 }
 
 fn has_relief_line(records: Ledger) -> Bool { prints_as_more(records.vented_oil, 0) }
@@ -74,11 +80,6 @@ fn relief_line(records: Ledger) {
   if not has_relief_line(records) { return }
   liters = liters_text(records.vented_oil)
   ui.label("The relief valve threw away {liters} of oil. Try more flow or less fire.")
-}
-
-fn figures(records: Ledger) -> Text {
-  hours = hours_text(records.total().uncomfortable_ticks())
-  "{liters_text(records.oil())}, {hours} hours, {records.complaints.with_noun("complaint", "complaints")}."
 }
 
 fn room_table(records: Ledger) {
