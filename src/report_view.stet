@@ -18,45 +18,42 @@ pub fn morning_title(day: Size) -> Text {
 
 pub fn morning(building: Dorm, day: Size, last_try: Ledger?) {
   report = building.reports[day]
-  room_table(report)
-  ui.label("")
-  ui.label(totals_line(report), style: bold)
-  last_try_line(last_try)
-  ui.label("The pump's generator took {liters_text(report.pump_oil)} of that oil.")
-  relief_line(report)
-  if day > 0 {
-    ui.label(comparison_line("The day before", building.reports[day - 1]))
-  }
+  pump_line = "The pump's generator took {liters_text(report.pump_oil)} of that oil."
+  layout(report, last_try, pump_line, () => {
+    if day > 0 {
+      ui.label(comparison_line("The day before", building.reports[day - 1]))
+    }
 
-  if weather.forecast((day + 1) * ticks_per_day) is some(forecast) {
-    ui.label("Forecast: {forecast}")
-  }
-
-  gap_above_keys(report, last_try)
+    if weather.forecast((day + 1) * ticks_per_day) is some(forecast) {
+      ui.label("Forecast: {forecast}")
+    }
+  })
 }
 
 pub fn summary(building: Dorm, last_try: Ledger?) {
   whole_storm = building.whole_storm
-  room_table(whole_storm)
-  ui.label("")
-  ui.label(totals_line(whole_storm), style: bold)
-  last_try_line(last_try)
-  ui.label(comparison_line("Left alone", advice.untouched))
-  relief_line(whole_storm)
-  ui.text(
-    advice.verdict(whole_storm.total().uncomfortable_ticks(), whole_storm.oil()),
-    style: green,
-  )
-  if advice.after_storm(whole_storm, building.controls.valves) is some(next_step) {
-    ui.text(next_step.sentence(), style: green)
-  }
-
-  gap_above_keys(whole_storm, last_try)
+  layout(whole_storm, last_try, comparison_line("Left alone", advice.untouched), () => {
+    verdict = advice.verdict(whole_storm.total().uncomfortable_ticks(), whole_storm.oil())
+    ui.text(verdict, style: green)
+    if advice.after_storm(whole_storm, building.controls.valves) is some(next_step) {
+      ui.text(next_step.sentence(), style: green)
+    }
+  })
 }
 
-// With both a last try and the relief valve's line, the fullest pages have no row to spare.
-fn gap_above_keys(records: Ledger, last_try: Ledger?) {
-  if last_try is none or not has_relief_line(records) { ui.label("") }
+// A morning's report and the summary differ only in their remark on the totals, and their ending.
+fn layout(records: Ledger, last_try: Ledger?, remark: Str, draw_ending: fn()) {
+  room_table(records)
+  ui.label("")
+  ui.label(totals_line(records), style: bold)
+  if last_try is some(earlier) { ui.label(comparison_line("Last try", earlier)) }
+  ui.label(remark)
+  relief = relief_line(records)
+  if relief is some(line) { ui.label(line) }
+  draw_ending()
+
+  // With both a last try and the relief valve's line, the fullest pages have no row to spare.
+  if last_try is none or relief is none { ui.label("") }
 }
 
 fn totals_line(records: Ledger) -> Text {
@@ -70,16 +67,10 @@ fn comparison_line(heading: Str, records: Ledger) -> Text {
   "{heading}: {fuel}, {hours} hours, {complaints_text(complaints)}."
 }
 
-fn last_try_line(last_try: Ledger?) {
-  if last_try is some(records) { ui.label(comparison_line("Last try", records)) }
-}
-
-fn has_relief_line(records: Ledger) -> Bool { prints_as_more(records.vented_oil, 0) }
-
-fn relief_line(records: Ledger) {
-  if not has_relief_line(records) { return }
+fn relief_line(records: Ledger) -> Text? {
+  if not prints_as_more(records.vented_oil, 0) { return none }
   liters = liters_text(records.vented_oil)
-  ui.label("The relief valve threw away {liters} of oil. Try more flow or less fire.")
+  "The relief valve threw away {liters} of oil. Try more flow or less fire."
 }
 
 fn room_table(records: Ledger) {

@@ -188,10 +188,10 @@ fn Game.losses(edit self) -> Text {
 }
 
 test "a loss has a line from where it prints as 0.1 L" {
-  (vented, has_line) = each((0, false), (49, false), (50, true))
+  (vented, is_shown) = each((0, false), (49, false), (50, true))
   var records = Ledger.new()
   records.note_oil(260, 4, vented)
-  expect has_relief_line(records) == has_line
+  expect (relief_line(records) is not none) == is_shown
 }
 
 test "a storm that's left alone throws nothing away" {
