@@ -1,6 +1,4 @@
 // The floor plan's keys, and the lines above and below it.
-import ./app { App }
-import ./clock { hours_text }
 import ./dorm { Controls }
 import ./helpers/game { Game, after, down, left, nearly_balancing_keys, right, up }
 import ./helpers/report_page { figures_of }
