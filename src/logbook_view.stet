@@ -1,8 +1,10 @@
 // One day of the logbook, with a row for each room and a column for each two hours.
 import extra/term_ui as ui
 import extra/tui { Run, Style }
+import ./app { App }
 import ./clock { ticks_per_day }
 import ./degrees
+import ./dialog
 import ./dorm { Controls }
 import ./logbook { Column, Logbook, columns_per_day }
 import ./palette
@@ -14,14 +16,42 @@ const bold = Style { bold: true }
 const margin_width = 4
 const cell_width = 6
 
-pub fn title(selected: Size) -> Text {
+pub fn show_empty(edit app: App) {
+  dialog.show("Logbook", () => {
+    ui.label("Nothing is logged yet.")
+    ui.label("")
+    dialog.keys_line("enter close   q quit")
+    dialog.handle_close_and_quit(edit app)
+  })
+}
+
+pub fn show(edit app: App, selected: Size) {
+  dialog.show(title(selected), () => {
+    draw_day(app.logbook, selected)
+    ui.label("")
+    keys(edit app)
+  })
+}
+
+// Lists the logbook's keys, and handles them.
+fn keys(edit app: App) {
+  dialog.keys_line("enter close   ← → two hours   ↑ ↓ a day   b go back to here   q quit")
+  if ui.is_pressed(:left) { app.move_in_logbook(-1) }
+  if ui.is_pressed(:right) { app.move_in_logbook(1) }
+  if ui.is_pressed(:up) { app.move_in_logbook(-columns_per_day) }
+  if ui.is_pressed(:down) { app.move_in_logbook(columns_per_day) }
+  if ui.is_pressed(:char('b')) { app.offer_going_back() }
+  dialog.handle_close_and_quit(edit app)
+}
+
+fn title(selected: Size) -> Text {
   day = selected / columns_per_day
   (from, to) = (day * ticks_per_day, (day + 1) * ticks_per_day)
   "Logbook: day {day + 1} of {clock.storm_days}, {clock.day_and_time(from)} to {clock.day_and_time(to)}"
 }
 
-// Shows the day that the selected column is in.
-pub fn page(book: Logbook, selected: Size) {
+// Draws the day that the selected column is in.
+fn draw_day(book: Logbook, selected: Size) {
   position = selected % columns_per_day
   grid(book.columns[selected - position..].first_items(columns_per_day), position)
 

@@ -1,8 +1,10 @@
-// The morning report, and the summary of the whole storm.
+// The morning report. The summary of the whole storm shares its layout and its keys.
 import extra/term_ui as ui
 import extra/tui { Style }
 import ./advice
+import ./app { App }
 import ./clock { hours_text, ticks_per_day }
+import ./dialog
 import ./dorm { Dorm }
 import ./ledger { Figures, Ledger, Record, complaints_text, liters_text, prints_as_more }
 import ./plan
@@ -10,13 +12,19 @@ import ./resident
 import ./weather
 
 const bold = Style { bold: true }
-const green = Style { color: :green }
 
-pub fn morning_title(day: Size) -> Text {
+pub fn show(edit app: App, day: Size) {
+  dialog.show(morning_title(day), () => {
+    morning(app.dorm, day, app.tries.days[day].last_try)
+    keys(edit app)
+  })
+}
+
+fn morning_title(day: Size) -> Text {
   "{clock.weekday((day + 1) * ticks_per_day)} morning: day {day + 1} of {clock.storm_days}"
 }
 
-pub fn morning(building: Dorm, day: Size, last_try: Ledger?) {
+fn morning(building: Dorm, day: Size, last_try: Ledger?) {
   report = building.reports[day]
   pump_line = "The pump's generator took {liters_text(report.pump_oil)} of that oil."
   layout(report, last_try, pump_line, () => {
@@ -30,19 +38,18 @@ pub fn morning(building: Dorm, day: Size, last_try: Ledger?) {
   })
 }
 
-pub fn summary(building: Dorm, last_try: Ledger?) {
-  whole_storm = building.whole_storm
-  layout(whole_storm, last_try, comparison_line("Left alone", advice.untouched), () => {
-    verdict = advice.verdict(whole_storm.total().uncomfortable_ticks(), whole_storm.oil())
-    ui.text(verdict, style: green)
-    if advice.after_storm(whole_storm, building.controls.valves) is some(next_step) {
-      ui.text(next_step.sentence(), style: green)
-    }
-  })
+// Lists a report's keys, and handles them.
+pub fn keys(edit app: App) {
+  dialog.keys_line("enter go on   ← → other reports   l logbook   n start again   q quit")
+  if ui.is_pressed(:left) { app.turn_page(-1) }
+  if ui.is_pressed(:right) { app.turn_page(1) }
+  if ui.is_pressed(:char('l')) { app.show_logbook() }
+  if ui.is_pressed(:char('n')) { app.offer_restart() }
+  dialog.handle_close_and_quit(edit app)
 }
 
 // A morning's report and the summary differ only in their remark on the totals, and their ending.
-fn layout(records: Ledger, last_try: Ledger?, remark: Str, draw_ending: fn()) {
+pub fn layout(records: Ledger, last_try: Ledger?, remark: Str, draw_ending: fn()) {
   room_table(records)
   ui.label("")
   ui.label(totals_line(records), style: bold)
@@ -62,7 +69,7 @@ fn totals_line(records: Ledger) -> Text {
 }
 
 // Another day's or storm's figures, to set beside the totals.
-fn comparison_line(heading: Str, records: Ledger) -> Text {
+pub fn comparison_line(heading: Str, records: Ledger) -> Text {
   Figures { fuel, hours, complaints } = records.figures()
   "{heading}: {fuel}, {hours} hours, {complaints_text(complaints)}."
 }

@@ -1,5 +1,5 @@
 // Starting again and going back, and the last tries that they leave in the reports.
-import ./dorm { Controls, Dorm }
+import ./dorm { Dorm }
 import ./helpers/game { Game, after, down, left, right, summary_after, up }
 import ./helpers/logbook_page {
   after_turning_101_down, at_wednesday_evening, headings_of, starred_columns,
