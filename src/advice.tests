@@ -1,16 +1,5 @@
+import ./helpers/samples { records_of }
 import ./ledger { liters_text }
-import ./resident { Resident }
-
-// Records in which each of these rooms was cold for so many ticks, and hot for so many.
-fn records_of(troubles: [(Room, Int, Int)]) -> Ledger {
-  var records = Ledger.new()
-  for (room, cold, hot) in troubles {
-    for _ in 0..cold { records.note_room(room, :too_cold, Resident {}) }
-    for _ in 0..hot { records.note_room(room, :too_hot, Resident {}) }
-  }
-
-  records
-}
 
 fn line_for(troubles: [(Room, Int, Int)], valve: Valve) -> Text? {
   after_storm(records_of(troubles), [valve; room_count])?.sentence()

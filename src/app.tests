@@ -1,14 +1,7 @@
-import ./plan { room_count }
 import ./degrees
+import ./helpers/samples { running }
 import ./ledger
-
-// Returns a game whose clock is running.
-fn running(controls: Controls) -> App {
-  var app = App.new()
-  app.restart(controls)
-  app.toggle_pause()
-  app
-}
+import ./plan { room_count }
 
 // Walks to a place from the first room.
 fn App.select(edit self, place: Place) {

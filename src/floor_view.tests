@@ -1,6 +1,8 @@
 // These tests read the plan as a player does. They find a room by the number that's printed in it,
 // and look at what's drawn in and around it.
 import ./dorm { Controls }
+import ./helpers/colors { is_green }
+import ./helpers/samples { running }
 
 data Cell { glyph: Char, style: Style }
 type Plan { rows: List<List<Cell>> }
@@ -38,12 +40,10 @@ fn Plan.find_room(self, room: Room) -> (Int, Int) {
   @find("{101 + room} {resident.habits(room).name}")
 }
 
-// Returns a game whose clock is running, with the selection in the hall.
-fn running(controls: Controls) -> App {
-  var app = App.new()
-  app.restart(controls)
+// With the selection in the hall, all twelve rooms are drawn alike.
+fn running_in_hall(controls: Controls) -> App {
+  var app = running(controls)
   app.move_selection(0, 1)
-  app.toggle_pause()
   app
 }
 
@@ -136,7 +136,7 @@ test "with one radiator on, just that room's window is drawn open" {
   heated = each(0..room_count)
   var controls = Controls { valves: [0; room_count], thermostat: :hall }
   controls.valves[heated] = 9
-  var app = running(controls)
+  var app = running_in_hall(controls)
   while not app.dorm.residents[heated].has_window_open and not app.dorm.is_over() {
     wait(edit app, 1)
   }
@@ -146,7 +146,7 @@ test "with one radiator on, just that room's window is drawn open" {
 }
 
 test "a boiler that fires with every valve shut is shown to be venting" {
-  var app = running(Controls { valves: [0; room_count] })
+  var app = running_in_hall(Controls { valves: [0; room_count] })
   wait(edit app, 100)
   expect app.dorm.temperatures.water == 95.0
   expect_plan_to_show(app)
@@ -159,7 +159,7 @@ test "each room shows its own temperature, valve, flow, window, door and complai
   controls: Controls,
   ticks: Wait,
 ) {
-  var app = running(controls)
+  var app = running_in_hall(controls)
   for _ in 0..3 {
     wait(edit app, ticks / 3)
     expect_plan_to_show(app)
@@ -167,7 +167,7 @@ test "each room shows its own temperature, valve, flow, window, door and complai
 }
 
 test "the plan follows a storm that's left alone, in which near rooms are hot and far ones cold" {
-  var app = running(Controls {})
+  var app = running_in_hall(Controls {})
   for _ in 0..32 {
     wait(edit app, 37)
     expect_plan_to_show(app)
@@ -179,13 +179,6 @@ test "the legend has the cold colors under the word cold, and the hot ones under
   (cold, row) = shown.find("cold     hot")
   expect shown.rows[row + 1][cold].style == temperature_style(0)
   expect shown.rows[row + 1][cold + 11].style == temperature_style(400)
-}
-
-// Whether this is a numbered color with more green in it than red or blue.
-fn is_green(color: tui.Color) -> Bool {
-  :numbered(number) = color else return false
-  mix = Int(number) - 16
-  0 <= mix < 216 and mix / 6 % 6 > max(mix / 36, mix % 6)
 }
 
 test "as the game starts, 112 at 19.7° and 111 at 20.0° are two different greens" {
@@ -217,17 +210,17 @@ test "as the game starts, no room's flow bar is black" {
 
 test "the flames follow the fire, and the pipes show arrows unless every valve is shut" {
   var controls = Controls { valves: [0; room_count] }
-  still = Plan.of(running(controls))
+  still = Plan.of(running_in_hall(controls))
   expect still.text_at(2, 6, 9) == "▲".repeat(9) and still.text_at(13, 7, 63) == "═".repeat(63)
 
   controls.valves[5] = 1
   controls.thermostat = :room(0)
-  flowing = Plan.of(running(controls))
+  flowing = Plan.of(running_in_hall(controls))
   expect flowing.text_at(2, 6, 9).is_blank() and flowing.text_at(13, 7, 63).contains("»")
 }
 
 test "the gauges follow the storm" {
-  var app = running(Controls {})
+  var app = running_in_hall(Controls {})
   wait(edit app, 720)
   shown = Plan.of(app)
   expect List.filled_by(3, line => shown.text_at(0, 1 + line, 12))

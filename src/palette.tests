@@ -1,4 +1,4 @@
-import ./eye { contrast, hue, in_16_colors, luminance }
+import ./helpers/colors { contrast, hue, in_16_colors, luminance }
 import ./resident { coldest_comfortable, warmest_comfortable }
 
 test "the color changes just where comfort does" {

@@ -4,10 +4,9 @@ import ./helpers/game { Game, after, down, left, right, summary_after, up }
 import ./helpers/report_page {
   closing_lines, expect_whole_report, figures_of, relief_sentence, row_numbers,
 }
-import ./helpers/samples { balanced }
+import ./helpers/samples { balanced, records_of }
 import ./helpers/screen { bare_lines, color_of, has_line }
 import ./plan { room_count }
-import ./resident { Resident }
 
 fn expect_rows_to_add_up(screen: Str, records: Ledger) {
   rows = List.filled_by(12, room => row_numbers(screen, "{101 + room}"))
@@ -148,12 +147,9 @@ fn row_colors(records: Ledger) -> List<tui.Color> {
 test "each row has the color of its room's trouble, and the worst has the one that the advice names" (
   hardships: [Hardship; room_count],
 ) {
-  var records = Ledger.new()
-  for room, hardship in hardships {
-    for _ in 0..hardship.cold { records.note_room(room, :too_cold, Resident {}) }
-    for _ in 0..hardship.hot { records.note_room(room, :too_hot, Resident {}) }
-  }
-
+  records = records_of(
+    List.filled_by(room_count, room => (room, hardships[room].cold, hardships[room].hot))
+  )
   colors = row_colors(records)
   if advice.after_storm(records, Controls {}.valves) is some(worst) {
     expect colors[worst.room] == if worst.sentence().contains("too cold") { :cyan } else { :yellow }

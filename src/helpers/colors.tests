@@ -1,4 +1,4 @@
-// How a color looks, for the tests of the palette and the floor plan.
+// Helpers that say how a color looks, for the tests of the palette and the floor plan.
 import extra/tui { Style }
 
 // The red, green and blue that a terminal shows for a numbered color, each from 0 to 1.
@@ -7,6 +7,12 @@ fn light_of(color: tui.Color) -> (F64, F64, F64) {
   levels = [0.0, 0.37, 0.53, 0.69, 0.84, 1.0]
   mix = Int(number) - 16
   (levels[mix / 36], levels[mix / 6 % 6], levels[mix % 6])
+}
+
+// Whether it has more green in it than red or blue.
+pub fn is_green(color: tui.Color) -> Bool {
+  (r, g, b) = light_of(color)
+  g > max(r, b)
 }
 
 // The angle on the color wheel, from red at 0°, by green at 120°, to blue at 240°.
