@@ -1,7 +1,7 @@
 // The closing words on a storm: a verdict on how it went, and what to try next.
 import ./clock { hours_text }
 import ./dorm { Controls }
-import ./ledger { Ledger, Record, prints_as_more }
+import ./ledger { Ledger, Trouble, prints_as_more }
 import ./pipes { Valve, Valves }
 import ./plan { Room, room_count }
 
@@ -26,11 +26,6 @@ pub fn verdict(uncomfortable_ticks: Int, oil: Int) -> Str {
   "Much better. Is the thermostat somewhere that speaks for everyone?"
 }
 
-pub table Trouble | words: Str {
-  too_cold        | "too cold"
-  too_hot         | "too hot"
-}
-
 pub table Remedy   | words: Str {
   open_valve       | "Try opening its valve."
   turn_down_others | "Try turning down the warmer rooms."
@@ -47,12 +42,6 @@ pub fn Advice.sentence(self) -> Text {
 
 spec fn discomfort(records: Ledger, room: Room) -> Int {
   records.rooms[room].cold_ticks + records.rooms[room].hot_ticks
-}
-
-// What a room suffered from most, if anything. A report colors the room's row by this too.
-pub fn main_trouble(record: Record) -> Trouble? {
-  if record.uncomfortable_ticks() <= 0 { return none }
-  if record.cold_ticks >= record.hot_ticks { :too_cold } else { :too_hot }
 }
 
 // This is a rule of thumb about the one room that fared worst. The valves are as they stand now,
@@ -92,7 +81,7 @@ pub fn after_storm(records: Ledger, valves: Valves) -> Advice? {
 
   room = try records.rooms.find_max_by(record => record.uncomfortable_ticks())
   worst = records.rooms[room]
-  trouble = try main_trouble(worst)
+  trouble = try worst.main_trouble()
   ticks = max(worst.cold_ticks, worst.hot_ticks)
   Advice { room, trouble, ticks, remedy: remedy_for(trouble, valves[room]) }
 }

@@ -7,9 +7,10 @@ import ./pipes { PumpSpeed, Valve }
 import ./plan { Place, Room }
 import ./tries { Tries }
 
-// The selection moves on a grid. The hall is the whole of its middle row.
+// The selection moves across three rows: the north rooms, the hall and the south rooms. It moves
+// along them by pairs of rooms that face each other, counting from the boiler.
 type Row = Int where 0 <= it <= 2
-type Column = Int where 0 <= it < plan.room_count / 2
+type RoomPair = Int where 0 <= it < plan.room_count / 2
 
 pub table Pace | tick_length: Duration | next: Pace {
   normal       | 300ms                 | :fast
@@ -30,7 +31,7 @@ pub type Page =
 pub type App {
   pub readonly dorm: Dorm,
   row: Row = 0,
-  column: Column = 0,
+  pair: RoomPair = 0,
   pub readonly pace: Pace = :normal,
   pub readonly page: Page? = :briefing,
   pub readonly is_paused: Bool = true,
@@ -69,12 +70,12 @@ pub fn App.go_back(edit self, column: Size, controls: Controls) {
 }
 
 pub fn App.selected(self) -> Place {
-  if @row == 1 { :hall } else { :room(2 * @column + @row / 2) }
+  if @row == 1 { :hall } else { :room(2 * @pair + @row / 2) }
 }
 
 pub fn App.move_selection(edit self, east: Int, south: Int) {
   if Row.of(@row + south) is some(row) { @row = row }
-  if @selected() is not :hall and Column.of(@column + east) is some(column) { @column = column }
+  if @selected() is not :hall and RoomPair.of(@pair + east) is some(pair) { @pair = pair }
 }
 
 pub fn App.set_valve(edit self, valve: Valve) {

@@ -12,6 +12,17 @@ pub data Record {
 
 pub fn Record.uncomfortable_ticks(self) -> Int { @cold_ticks + @hot_ticks }
 
+pub table Trouble | words: Str {
+  too_cold        | "too cold"
+  too_hot         | "too hot"
+}
+
+// What the room suffered from most, if anything. Both its row's color and the advice go by this.
+pub fn Record.main_trouble(self) -> Trouble? {
+  if @uncomfortable_ticks() <= 0 { return none }
+  if @cold_ticks >= @hot_ticks { :too_cold } else { :too_hot }
+}
+
 // Oil is in milliliters.
 pub type Ledger {
   pub readonly rooms: [Record; room_count] = [Record {}; room_count],

@@ -1,7 +1,6 @@
 // The morning report. The summary of the whole storm shares its layout and its keys.
 import extra/term_ui as ui
 import extra/tui { Style }
-import ./advice
 import ./app { App }
 import ./clock { hours_text, ticks_per_day }
 import ./dialog
@@ -83,7 +82,7 @@ fn relief_line(records: Ledger) -> Text? {
 fn room_table(records: Ledger) {
   ui.label(table_row("Room", ["Hours cold", "Hours hot", "Window open", "Complaints"]), style: bold)
   for room, record in records.rooms {
-    color: tui.Color = match advice.main_trouble(record) {
+    color: tui.Color = match record.main_trouble() {
       some(:too_cold) => :cyan
       some(:too_hot) => :yellow
       none => :usual

@@ -1,4 +1,5 @@
 // The morning reports, and the table and lines that they share with the summary.
+import ./advice
 import ./dorm { Controls }
 import ./helpers/game { Game, after, down, left, right, summary_after, up }
 import ./helpers/report_page {
