@@ -1,4 +1,7 @@
 // The state of the interface, and what the caretaker can do to it. It knows nothing of the screen.
+//
+// In the claims, 20 is the ticks in a column of the logbook, and 240 is the ticks in a day. They're
+// bare so that a slip in the constants of clock.stet or logbook.stet can't hide there.
 import ./clock
 import ./dorm { Controls, Dorm }
 import ./logbook { Logbook, columns_per_day }
@@ -167,8 +170,14 @@ pub fn App.turn_page(edit self, by: Int) {
   }
 }
 
+// Looking something up changes nothing but the page that's open: not the storm, its records, the
+// controls, the clock or the selected place.
+spec fn App.is_same_but_for_page(self, other: App) -> Bool {
+  identical(self, App { ..other, page: @page })
+}
+
 pub fn App.show_logbook(edit self) {
-  claim identical(self, App { ..old self, page: @page })
+  claim @is_same_but_for_page(old self)
 
   @page = if @page is some(:report(day)) {
     :logbook((day + 1) * columns_per_day - 1, @page)
@@ -181,14 +190,14 @@ pub fn App.show_logbook(edit self) {
 
 // Selects an earlier or a later column, and stops at the first and the newest.
 pub fn App.move_in_logbook(edit self, by: Int) {
-  claim identical(self, App { ..old self, page: @page })
+  claim @is_same_but_for_page(old self)
 
   some(:logbook(selected, opened_from)) = @page else return
   @page = :logbook((selected + by).clamp(0, @logbook.columns.size - 1), opened_from)
 }
 
 pub fn App.offer_going_back(edit self) {
-  claim identical(self, App { ..old self, page: @page })
+  claim @is_same_but_for_page(old self)
 
   some(:logbook(selected, opened_from)) = @page else return
   @page = :going_back(selected, opened_from)
@@ -201,7 +210,7 @@ pub fn App.offer_quitting(edit self) {
 }
 
 pub fn App.close_page(edit self) {
-  claim identical(self, App { ..old self, page: @page })
+  claim @is_same_but_for_page(old self)
 
   // Declining to quit leads back to just where the caretaker was.
   claim if old @page is some(:quitting(opened_from)) { @page == opened_from }

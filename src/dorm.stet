@@ -1,4 +1,8 @@
 // The whole building as the storm passes, one tick at a time.
+//
+// In the claims, 240 is the ticks in a day, except beside a reading, where 180 and 240 are 18° and
+// 24°. They're bare so that a slip in the constants of clock.stet or resident.stet can't hide
+// there.
 import ./boiler { Fire }
 import ./clock { Tick, storm_ticks, ticks_per_day }
 import ./degrees { Reading }

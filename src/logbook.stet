@@ -1,4 +1,8 @@
 // The storm so far, in columns of two hours.
+//
+// In the claims and their proofs, 20 is the ticks in a column, 12 is the columns in a day, and 240
+// is the ticks in a day. Beside a reading, 180, 210 and 240 are 18°, 21° and 24°. They're bare so
+// that a slip in a constant, here or in clock.stet or resident.stet, can't hide there.
 part proofs/logbook
 
 import ./clock
