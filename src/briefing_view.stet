@@ -6,8 +6,7 @@ import ./dialog
 pub fn show(edit app: App) {
   dialog.show("A note from the last caretaker", () => {
     ui.text(briefing)
-    ui.label("")
-    dialog.keys_line("enter go to the floor plan   q quit")
+    dialog.keys_line("\nenter go to the floor plan   q quit")
     dialog.handle_close_and_quit(edit app)
   })
 }

@@ -19,8 +19,7 @@ const cell_width = 6
 pub fn show_empty(edit app: App) {
   dialog.show("Logbook", () => {
     ui.label("Nothing is logged yet.")
-    ui.label("")
-    dialog.keys_line("enter close   q quit")
+    dialog.keys_line("\nenter close   q quit")
     dialog.handle_close_and_quit(edit app)
   })
 }
@@ -28,14 +27,13 @@ pub fn show_empty(edit app: App) {
 pub fn show(edit app: App, selected: Size) {
   dialog.show(title(selected), () => {
     draw_day(app.logbook, selected)
-    ui.label("")
     keys(edit app)
   })
 }
 
 // Lists the logbook's keys, and handles them.
 fn keys(edit app: App) {
-  dialog.keys_line("enter close   ← → two hours   ↑ ↓ a day   b go back to here   q quit")
+  dialog.keys_line("\nenter close   ← → two hours   ↑ ↓ a day   b go back to here   q quit")
   if ui.is_pressed(:left) { app.move_in_logbook(-1) }
   if ui.is_pressed(:right) { app.move_in_logbook(1) }
   if ui.is_pressed(:up) { app.move_in_logbook(-columns_per_day) }
