@@ -1,11 +1,16 @@
 # Dormitory in a Blizzard
 
-A terminal game for a new caretaker. One boiler feeds a long loop of twelve radiators, and five days of storm are coming. The rooms near the boiler take most of the hot water, overheat and open their windows, which makes the far rooms colder still. Keep every room between 18° and 24°C, on as little oil as you can.
+This is a terminal game in which a new caretaker can practice balancing a building's heat. One boiler feeds a long loop of twelve radiators, and five days of storm are coming. The rooms near the boiler take most of the hot water, overheat and open their windows, which makes the far rooms colder still.
+
+Your job is to keep every room between 18° and 24°C, on as little oil as you can. Left alone, the building burns 299.7 liters and has 422.5 uncomfortable hours. A good caretaker can get through with none.
+
+## How to play
+Build the game, and run it in a terminal of at least 80 by 24. It looks best with 256 colors.
 
     stet build
     tmp/main
 
-It needs a terminal of at least 80 by 24, and looks best with 256 colors. A storm takes six minutes, or just over one when it's fast.
+Press Enter to close the briefing, and Space to start the clock. A storm takes six minutes, or just over one when it's fast. On the floor plan, blue rooms are too cold, green and yellow ones are comfortable, and orange and red ones are too hot. Each room shows its valve, and its flow in liters an hour. Turn down the hot rooms' valves to send more water to the cold ones.
 
 | Key | What it does |
 |-|-|
@@ -14,62 +19,81 @@ It needs a terminal of at least 80 by 24, and looks best with 256 colors. A stor
 | `[` `]` | Slow the pump, or speed it up |
 | `t` | Hang the thermostat in the selected place |
 | Space, `f` | Run or pause the clock, and make it fast or normal |
-| `r` | Read the morning reports again |
-| `l` | Open the logbook, where the arrows select a column |
-| `b` | In the logbook, go back to the start of the selected column |
+| Enter or Esc | Close a page |
+| `r`, `l`, `?` | Open the reports, the logbook or the briefing |
 | `n` | Start the storm again |
-| `?` | Show the briefing |
 | `q`, then `y` | Quit. Nothing is saved, so it asks first, but Ctrl-C doesn't |
 
-Blue rooms are too cold, green and yellow ones are comfortable, and orange and red ones are too hot. Each room also shows its valve, and its flow in liters an hour, with a purple or pink bar. Each morning brings a report of fuel burned, uncomfortable hours and complaints. Left alone, the building burns 300 liters and has 422.5 uncomfortable hours. It can be done with none.
+Each morning, the clock stops for a report of fuel, uncomfortable hours and complaints. After the fifth, a summary gives a verdict, and advice about the worst room. That advice is a rule of thumb, which doesn't weigh the pump or the thermostat, and following it can make the next storm worse.
 
-With too little flow, the water reaches 95°, the plan shows "VENTING!" and a relief valve throws heat away. That day's report then has a line such as "The relief valve threw away 4.0 L of oil. Try more flow or less fire.", and the summary has one for the whole storm. That oil is already part of the fuel burned. The line is left out where it would say 0.0 L.
+With too little flow, the water reaches 95°, the plan shows "VENTING!" and a relief valve throws heat away. The report and the summary say how much of the fuel went that way, unless it would print as 0.0 L.
 
-The summary at the end gives a verdict, which is never "Well balanced" or "Much better" if it shows more fuel than a storm left alone. If anyone was uncomfortable, it also names the worst room and suggests what to try. That's a rule of thumb about one room, and doesn't weigh the pump or the thermostat.
+The logbook has a row for each room and a column for each two hours. A cell gives the temperature that was farthest from 21°, on the plan's color for it, with `!` for a complaint, or else `o` for an open window. Select a column with the arrows to see its figures, and the controls that it began with. Press `b` to go back to its start, even after the storm, and everything later is discarded. Then `k` keeps your present controls, and `o` takes that column's. When you finish a day or the storm again, by going back or by starting again, its report also gives your last try.
 
-The logbook shows a day at a time, with a row for each room and a column for each two hours. A cell has the room's temperature that was farthest from 21°, on the plan's color for it, with `!` if the resident complained, or else `o` if the window was open. A heading has `*` if the controls changed. Under the grid are the selected column's oil, hours and complaints, and the controls that it began with.
+## An example
+Start the game, and press Enter, `f` and Space. After about fifteen seconds, the first morning's report shows what happens if you do nothing:
 
-You can go back to the start of any column, even after the storm, and everything later is discarded. `k` keeps your present controls, and `o` takes that column's. When you finish a day or the storm again, whether by going back or by starting again, its report gives the figures of your last try. Those last until you quit.
+    Fuel burned 52.6 L   Uncomfortable hours 56.4   Complaints 5
+
+Press `n` and `k` to start again, with room 101 selected. Then type these three rows of keys. The first sets the valves along the top, the second hangs the thermostat in the hall and speeds up the pump, and the third sets the valves on the way back.
+
+    3 → 4 → 4 → 5 → 5 → 7
+    ↓ t ] ↓
+    6 ← 5 ← 4 ← 4 ← 3 ← 3
+
+Press Space, and the same day goes much better:
+
+    Fuel burned 38.8 L   Uncomfortable hours 0.0   Complaints 0
+    Last try: 52.6 L, 56.4 hours, 5 complaints.
+
+Press Enter and Space to play each of the other four days, and then Enter for the summary:
+
+    Fuel burned 246.1 L   Uncomfortable hours 9.6   Complaints 0
+    Left alone: 299.7 L, 422.5 hours, 74 complaints.
+    Well balanced. For the last few hours, follow the wind as it turns.
+    Worst was 103, too hot for 5.8 hours. Try turning its valve down.
 
 ## What's proved
-The storm passes in ticks of six minutes. Residents, the thermostat and the records go by the temperatures as each tick begins.
+`stet prove` proves these rules about what the game works out and records. The storm passes in ticks of six minutes, and residents, the thermostat and the records go by the temperatures as each tick begins.
 
-- **Residents.** What a resident does depends only on their habits, how they were before and the temperature of their own room. Nobody complains in a comfortable room, or keeps a window open in a cold one, though the plan can show it open for one tick more. Each opens the window just when the room reaches their own limit, which is from 24.5° to 26°. Nobody complains twice without two hours of discomfort in between, or bears six hours in a row in silence.
-- **The boiler.** Its fire and the oil that it burns depend only on the temperature at the thermostat. It's flat out at 20° or less, off at 22° or more, and turns down steadily in between.
-- **Valves.** A shut radiator gets no water, and turning one valve down never lessens the flow through another radiator. Even one notch gives more to every open radiator beyond that valve, or if there's none, to the last open one before it. That holds for every setting of the other valves and the pump. How much they gain isn't proved, and it can be too little to change their numbers on the plan.
-- **Heat.** Each tick's new temperatures come from the heat model, which is given that tick's fire, flows, windows, doors and weather. Two of the model's formulas are proved. A radiator with no flow gives no heat. The burner passes 75% to 100% of its oil's heat to the water, so long as that's between 0° and 100°. The rest of the model is only tested, including how it uses those two.
-- **Complaints.** The total is exactly the sum of the room-by-room records, for each day and for the whole storm. Each complaint is recorded once, against its own room.
-- **Hours and fuel.** Each tick below 18°, above 24° or with the window open is recorded once, against its own room. The pump's oil is charged for the speed that it's running at, and a faster pump costs more.
-- **The relief valve.** The heat that the model says it threw away in a tick is recorded once, as oil. The days' losses add up to the storm's, to the milliliter. That the model gives the right loss is only tested. That no day loses more than its burner burned is checked in every tick, as the game runs.
-- **Reports.** There's one for each 24 hours, which holds just what happened in them. No later tick rewrites it. The days add up to the whole storm, in oil and in each room's hours and complaints.
-- **The logbook.** There's a column for each two hours, from their first tick on. A day's columns add up to its report, or to the day so far, in oil and in each room's hours and complaints, however often you've gone back. A cell's temperature is outside 18° to 24° just when that room had uncomfortable time in that column. No later tick rewrites a complete column. Opening the logbook, moving in it, being offered to go back and closing it change nothing in the storm.
-- **Going back.** The building, its residents and its records are exactly as they were when that column began, apart from the controls. The columns and news from before then are kept as they are, and the rest go. The game is paused on the floor plan, with the same pace, selected place and last tries.
-- **Declining to quit.** Opening the question and closing it leaves the whole game as it was, on the same page, and no tick changes anything in between. That other keys do nothing there is only tested.
-- **Advice.** It picks the room with the most uncomfortable hours, or the lower number in a tie, and picks none if nobody was uncomfortable. It gives that room's cold hours or its hot hours, whichever are more. It never says to open that room's valve if it's wide open, or to turn it down if it's shut or the room was too cold. Nothing proves that the advice helps, and following it can make the next storm worse.
-- **The clock.** A tick does nothing while the game is paused or a page is open. Otherwise the storm moves on until it's over. Each morning pauses the game and brings up the report on the day that has just ended. No tick moves a valve, the pump or the thermostat.
-- **Colors.** The color for a temperature is blue below 18°, green from 18° to 22°, green or yellow from there to 24°, and orange or red above that.
+- **Residents.** What they do depends only on their habits, how they were before and their own room's temperature. Nobody complains in a comfortable room, or keeps a window open in a cold one, though the plan can show it open for one tick more. Each opens the window just at their own limit, which is from 24.5° to 26°. Nobody complains twice without two hours of discomfort in between, or bears six hours in a row in silence.
+- **The boiler.** Its fire and its oil depend only on the temperature at the thermostat. It's flat out at 20° or less, off at 22° or more, and turns down steadily in between.
+- **Valves.** A shut radiator gets no water, and turning one valve down never lessens another radiator's flow. Even one notch gives more to every open radiator beyond that valve, or if there's none, to the last open one before it. The proof doesn't say how much, and it can be too little to show on the plan.
+- **Heat.** Each tick's new temperatures come from the heat model, which is given that tick's fire, flows, windows, doors and weather. By two of its formulas, a radiator with no flow gives no heat, and the burner passes 75% to 100% of its oil's heat to water that's between 0° and 100°.
+- **Records.** Each complaint, and each tick below 18°, above 24° or with the window open, is recorded once, against its own room. The complaint total is exactly the sum of the rooms', for each day and for the storm. The pump's oil is charged for the speed that it's running at, and a faster pump costs more. The heat that the model says the relief valve threw away is recorded once, as oil.
+- **Reports.** There's one for each 24 hours, which holds just what happened in them, and no later tick rewrites it. The days add up to the storm exactly, in oil, in the relief valve's losses, and in each room's hours and complaints.
+- **The logbook.** There's a column for each two hours, from their first tick on, and no tick rewrites a complete one. A day's columns add up to its report, or to the day so far, in oil and in each room's hours and complaints, however often you've gone back. A cell is outside 18° to 24° just when that room had uncomfortable time in it. Opening the logbook, moving in it, being offered to go back and closing it change nothing in the storm.
+- **Going back.** The building, its residents and its records are exactly as they were when that column began, apart from the controls. Earlier columns and news are kept, and the rest go. The game is paused on the floor plan, with the same pace, selected place and last tries.
+- **Declining to quit.** Opening the question and closing it leaves the whole game as it was, on the same page.
+- **Advice.** It picks the room with the most uncomfortable hours, or the lower number in a tie, and none if nobody was uncomfortable. It gives that room's cold hours or its hot hours, whichever are more. It never says to open that room's valve if it's wide open, or to turn it down if it's shut or the room was too cold. Nothing proves that it helps.
+- **The clock.** A tick does nothing while the game is paused or a page is open, and otherwise moves the storm on until it's over. Each morning pauses the game and opens the report on the day just ended. No tick moves a valve, the pump or the thermostat.
+- **Colors.** The color for a temperature is blue below 18°, green up to 22°, green or yellow up to 24°, and orange or red above that.
 
-The proofs cover what the game works out and records. What each key does and what reaches the screen, including the summary's verdict and advice, are only tested. The proofs also take three things on trust: the rounding of a temperature to tenths, the weather, and the amounts of oil for each fire, pump speed and loss of heat.
+The proofs are about ticks that pass the checks that the game makes as it runs. It checks for overflow and bad indexes, that each temperature and loss of heat is a finite number, that the relief valve's loss in a tick is between nothing and the burner's oil, and that no tick goes past the storm's end.
 
 ## What's only tested
-- The three things that the proofs take on trust.
-- Turning a valve down gives its own radiator less, and the pump moves less in all, though rounding can hide that from room 107 on. The pressures round the loop add up, near rooms get more than far ones when every valve is open, and a faster pump gives every open radiator more.
-- The building's heat is accounted for, to within rounding. The fire heats only the water, a flow carries heat only to its own room, and a window or a door acts only where it is. The water stays between 0° and 95°.
-- The relief valve's loss is just the heat that would take the water past 95°, without the chimney's, and is never more than the burner's oil.
-- When a resident shuts the window, props or closes the door, and how a comfortable spell puts a complaint off.
-- With the controls as they start, open windows make the far rooms colder. No fixed choice of pump speed and thermostat can do the valves' job, and an attentive caretaker can keep everyone comfortable.
-- That a room from 18.0° to 19.9° is a different green from one at 21°. That it still is on a terminal with only 16 colors, where cold rooms are still blue and hot ones red.
-- That a cell has the farthest temperature of all its column's ticks, and when there's an `o` or a `*`. Only the choice between two temperatures is proved.
-- That after going back, the storm, its logbook and its news go on just as in a game that went straight through.
-- Which finish of a day or of the storm is the last try.
-- How fast the clock runs, and that it stops while the window is too small.
-- That no key but Ctrl-C ends the game or discards any of it without a question first, unless the window is too small.
-- Which verdict the summary gives, for its hours and its fuel. That each row in a report has the color of its room's trouble, so the worst room's agrees with the advice.
-- That a room has `!!` just when it has complained in the last hour.
-- The keys, the news and all that's on the screen. That includes that each room is drawn with its own color, valve, flow, window and door, that its flow bar stands out in every color, that each report prints its own day and the one before, and that its printed totals are the sums of its printed rows. It also includes the relief valve's line and when it's left out, each cell of the logbook and its color, which column the arrows select, and which controls `k` and `o` take.
+`stet test --scripts` tests the rest.
 
-## What's checked as it runs
-Overflow, indexes, that each temperature and loss of heat is a finite number, that a tick's loss is between nothing and its burner's oil, and that the building isn't ticked past the storm's end. The proofs are about ticks that pass those checks.
+- **What the proofs take on trust.** They rely on the rounding of a temperature to tenths, on the weather, and on the amount of oil for each fire, pump speed and loss of heat.
+- **Flows.** Turning a valve down gives its own radiator less, and the pump moves less in all, though rounding can hide the fall in the pump's total from room 107 on. The pressures round the loop add up, near rooms get more than far ones when every valve is open, and a faster pump gives every open radiator more.
+- **The rest of the heat model,** including how it uses the two proved formulas. The building's heat is accounted for, to within rounding. The fire heats only the water, which stays between 0° and 95°, and a flow, a window or a door acts only where it is. The relief valve loses just the heat that would take the water past 95°.
+- **Residents' other habits.** The tests cover when they shut a window, when they prop or close a door, and how a comfortable spell puts a complaint off.
+- **The challenge.** With the controls as they start, open windows make the far rooms colder. No fixed choice of pump speed and thermostat can do the valves' job, and an attentive caretaker can keep everyone comfortable.
+- **The logbook's marks.** A cell has the farthest temperature of all its ticks, of which the proof covers just the choice between two. An `o`, and the `*` for changed controls, appear when they should.
+- **Trying again.** After going back, the storm, its logbook and its news go on as in a game that went straight through. The last try is the right finish of that day or storm.
+- **Every key.** None but Ctrl-C ends the game or discards any of it without a question first, unless the window is too small, and other keys do nothing behind "Quit?". The clock keeps its pace, and stops while the window is too small.
+- **Everything on the screen.** That includes the floor plan and its `!!` marks, the news, the logbook's cells, each report's figures, totals and row colors, the relief valve's line, and the summary's verdict and advice. Flow bars stand out in every color. Cold, cool, comfortable and hot rooms can be told apart, even with only 16 colors.
 
 ## The code
-src/dorm.stet runs the building a tick at a time, from the rules in pipes, boiler, heat, resident, weather and ledger. src/advice.stet judges each room's trouble and chooses the closing advice. src/logbook.stet keeps the columns, each with the building as it began, and src/tries.stet keeps the last tries. src/app.stet holds the state of the interface, and src/view.stet and the other views draw it. The valves' and the logbook's proofs are in src/proofs/, and some of the valves' numbers have to follow if the constants in src/pipes.stet change.
+All of these are in src/.
+
+| To change | Look in |
+|-|-|
+| The building | dorm.stet runs it a tick at a time, by the rules in pipes, boiler, heat, resident and weather |
+| The records | ledger.stet keeps the totals, logbook.stet the columns, and tries.stet the last tries |
+| The summary's verdict and advice | advice.stet |
+| The state of the interface | app.stet |
+| The main screen and its keys | main_view.stet, which draws the plan with floor_view and storm_view |
+| A page, with its title and keys | briefing_view, report_view, summary_view, logbook_view, retry_view or quit_view. They share dialog.stet, and view.stet chooses among them |
+
+A module's tests are at its foot or in the .tests file beside it, and the helpers that they share are in src/helpers/. The scripts in test/ run the built program. The valves' and the logbook's proofs are in src/proofs/, and some of the valves' numbers have to follow if the constants in src/pipes.stet change.

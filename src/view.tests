@@ -1,7 +1,31 @@
 // What holds of the whole screen, whichever page is open. Each page's own tests are beside its
 // view.
-import ./helpers/game { Game, after, down, played_with, right }
-import ./helpers/screen { bare_lines }
+import ./helpers/game { Game, after, down, left, played_with, right }
+import ./helpers/report_page { closing_lines }
+import ./helpers/screen { bare_lines, has_line }
+
+test "the example in README.md runs as shown" {
+  var game = Game.at_briefing()
+  game.press("\rf ")
+  game.wait(15s)
+  expect has_line(game.screen(), "Fuel burned 52.6 L   Uncomfortable hours 56.4   Complaints 5")
+
+  game.press("nk")
+  game.press("3{right}4{right}4{right}5{right}5{right}7")
+  game.press("{down}t]{down}")
+  game.press("6{left}5{left}4{left}4{left}3{left}3")
+  game.run_to_morning()
+  expect has_line(game.screen(), "Fuel burned 38.8 L   Uncomfortable hours 0.0   Complaints 0")
+  expect has_line(game.screen(), "Last try: 52.6 L, 56.4 hours, 5 complaints.")
+
+  game.run_to_summary()
+  expect has_line(game.screen(), "Fuel burned 246.1 L   Uncomfortable hours 9.6   Complaints 0")
+  expect has_line(game.screen(), "Left alone: 299.7 L, 422.5 hours, 74 complaints.")
+  expect closing_lines(game.screen()) == [
+    "Well balanced. For the last few hours, follow the wind as it turns.",
+    "Worst was 103, too hot for 5.8 hours. Try turning its valve down.",
+  ]
+}
 
 test "a window that's too small says what's needed, and what it has" {
   var game = Game.at_briefing()
