@@ -9,6 +9,38 @@ import ./helpers/samples { balanced, records_of }
 import ./helpers/screen { bare_lines, color_of, has_line }
 import ./plan { room_count }
 
+const slow_pump = Controls { ..balanced, pump: 1 }
+
+// So few that ties are common, both within a room and between rooms.
+type FewTicks = Int where 0 <= it <= 3
+data Hardship { cold: FewTicks, hot: FewTicks }
+
+// The color of each room's row, in the table that the reports and the summary share.
+fn row_colors(records: Ledger) -> List<tui.Color> {
+  var session = ui.Session.new((80, 24))
+  frame = session.render((edit provider) => with ui.View = edit provider { room_table(records) })
+  frame.runs()[1..1 + room_count].map(runs => runs[0].style.color)
+}
+
+// Leafs back from the summary, and returns the liters in the relief valve's line on each of the
+// five reports and then on the summary, with "-" for a page that has no such line.
+fn Game.losses(edit self) -> Text {
+  var losses = List<Text>()
+  for above in ["Left alone: "] + List.filled(5, "The pump's generator took ") {
+    screen = @screen()
+    lines = bare_lines(screen)
+    row = lines.find_where(line => line.starts_with(above)) else panic("no line says {above}")
+    (liters, _) = lines[row + 1].trim_prefix("The relief valve threw away ").cut(' ')
+    has_loss = lines[row + 1] == relief_sentence(liters)
+    expect screen.count("relief") == if has_loss { 1 } else { 0 }
+    losses.insert(0, if has_loss { liters } else { "-" })
+    @press(left)
+  }
+
+  @press(right.repeat(5))
+  losses.join(" ")
+}
+
 fn expect_rows_to_add_up(screen: Str, records: Ledger) {
   rows = List.filled_by(12, room => row_numbers(screen, "{101 + room}"))
   for room, record in records.rooms {
@@ -133,18 +165,6 @@ test "in a report, a cold room's row is cyan and a hot one's yellow" {
   expect color_of(frame, "112 Lena    ") == :usual
 }
 
-// So few that ties are common, both within a room and between rooms.
-type FewTicks = Int where 0 <= it <= 3
-
-data Hardship { cold: FewTicks, hot: FewTicks }
-
-// The color of each room's row, in the table that the reports and the summary share.
-fn row_colors(records: Ledger) -> List<tui.Color> {
-  var session = ui.Session.new((80, 24))
-  frame = session.render((edit provider) => with ui.View = edit provider { room_table(records) })
-  frame.runs()[1..1 + room_count].map(runs => runs[0].style.color)
-}
-
 test "each row has the color of its room's trouble, and the worst has the one that the advice names" (
   hardships: [Hardship; room_count],
 ) {
@@ -161,27 +181,6 @@ test "each row has the color of its room's trouble, and the worst has the one th
     expect (colors[room] == :cyan) == (hardship.cold > 0 and hardship.cold >= hardship.hot)
     expect (colors[room] == :yellow) == (hardship.hot > hardship.cold)
   }
-}
-
-const slow_pump = Controls { ..balanced, pump: 1 }
-
-// Leafs back from the summary, and returns the liters in the relief valve's line on each of the
-// five reports and then on the summary, with "-" for a page that has no such line.
-fn Game.losses(edit self) -> Text {
-  var losses = List<Text>()
-  for above in ["Left alone: "] + List.filled(5, "The pump's generator took ") {
-    screen = @screen()
-    lines = bare_lines(screen)
-    row = lines.find_where(line => line.starts_with(above)) else panic("no line says {above}")
-    (liters, _) = lines[row + 1].trim_prefix("The relief valve threw away ").cut(' ')
-    has_loss = lines[row + 1] == relief_sentence(liters)
-    expect screen.count("relief") == if has_loss { 1 } else { 0 }
-    losses.insert(0, if has_loss { liters } else { "-" })
-    @press(left)
-  }
-
-  @press(right.repeat(5))
-  losses.join(" ")
 }
 
 test "a loss has a line from where it prints as 0.1 L" {

@@ -4,6 +4,12 @@ import ./helpers/game { Game, after, down, left, played_with, right }
 import ./helpers/report_page { closing_lines }
 import ./helpers/screen { bare_lines, has_line }
 
+type SpareCells = Int where 0 <= it <= 60
+
+fn Game.is_asking(edit self) -> Bool {
+  @app.page is not none and @dialog().lines()[0].contains("? ─")
+}
+
 test "the example in README.md runs as shown" {
   var game = Game.at_briefing()
   game.press("\rf ")
@@ -115,8 +121,6 @@ test "nothing shows beside a report in a window that's 81 columns wide" {
   for line in game.screen().lines() { expect line.char_count() <= 80 }
 }
 
-type SpareCells = Int where 0 <= it <= 60
-
 test "a larger window has the same game in its middle, and nothing around it" (
   spare_columns: SpareCells,
   spare_rows: SpareCells,
@@ -138,10 +142,6 @@ test "a larger window has the same game in its middle, and nothing around it" (
     expect 0 <= row - spare_rows / 2 < 24
     expect line.starts_with(margin) and line.char_count() <= margin.size + 80
   }
-}
-
-fn Game.is_asking(edit self) -> Bool {
-  @app.page is not none and @dialog().lines()[0].contains("? ─")
 }
 
 test "no key ends the game or discards any of it, unless it answers a question" (
