@@ -15,7 +15,7 @@
 12. The days' losses to the relief valve add up to the storm's, before rounding to tenths. No day loses more than its burner burned, and counting a loss changes no other figure.
     Today, the boiler has no cut-out, and a loss is the heat that the valve threw away, without the chimney's, as oil at 10 kWh to the liter. Each tick's is rounded to the nearest milliliter. Its line is just under the pump's in a report, and just above the verdict in the summary.
 13. Being asked whether to quit, and declining, changes nothing.
-    Today, `q` asks on every page, Esc or Enter declines, and other keys but `y` do nothing, `q` included. While the window is too small, `q` quits at once.
+    Today, `q` asks on the floor plan and on every page, Esc or Enter declines, and other keys but `y` do nothing, `q` included. While the window is too small, `q` quits at once.
 14. No verdict says "Well balanced" or "Much better" beside more fuel than "Left alone".
     Today, it's "Nobody noticed" for no uncomfortable hours, "Well balanced" for up to a tenth of those left alone, "Much better" for up to half, and otherwise "A hard week", however the valves are set. If the printed fuel is above the printed "Left alone" fuel, the middle two give way to "More comfortable, but it took more oil than leaving it alone."
 
@@ -25,8 +25,8 @@
 - The game starts with every valve open, the pump at 2 and the thermostat in room 112. The thermostat's setting is fixed.
 - 18.0° and 24.0° are both comfortable. People and the thermostat go by the tenths that the screen shows, in the tick after it shows them.
 - A resident shuts the window at 20°. They prop the door at 23.5° or more, or below 16°, and close it between 19° and 22°.
-- How long a resident takes to complain depends on who they are, and then they start counting again. Comfortable time winds the count back.
-- Hotter water wastes more of the burner's oil.
+- A resident complains after two to six hours of discomfort, depending on who they are, and then starts counting again. Comfortable time winds the count back.
+- Hotter water wastes more of the burner's oil, and a faster pump burns more.
 
 ### The floor plan
 - The legend has "18-24°" written across just the comfortable colors, and a room from 18.0° to 19.9° is a darker green than one at 21°.
@@ -39,11 +39,11 @@
 - Uncomfortable hours are counted for each room and added up, so one hour with three cold rooms is three hours. Nobody lives in the hall, so it has none.
 - A room was "too cold" if its cold hours are at least its hot hours, and otherwise "too hot". Its row is cyan for cold and yellow for hot, or plain if it had no uncomfortable time.
 - The advice ends by the worst room's valve as it stands now, even if it was turned after the storm. A cold room gets "Try opening its valve.", or at 9 "Try turning down the warmer rooms.", even if those are shut. A hot one gets "Try turning its valve down.", or at 0 "Its valve is now shut."
-- "Last try" is from the most recent earlier finish of that day, or of the storm. An unfinished day or storm replaces nothing, and a report that stays after going back keeps its line.
+- "Last try" is from the most recent earlier finish of that day, or of the storm. It lasts until you quit. An unfinished day or storm replaces nothing, and a report that stays after going back keeps its line.
 - A page with both "Last try" and the relief valve's line has no blank row above its keys, so that the fullest ones fit.
 
 ### The logbook, and trying again
-- A column covers its ticks so far, and the colder reading wins a tie for farthest from 21.0°.
+- A column exists once its first tick is played, and covers its ticks so far. In a cell, the colder reading wins a tie for farthest from 21.0°.
 - A cell's `o` goes by the reports. A window that's shut in a column's first tick gives none, though the plan still shows it open at that column's starting time.
 - A heading has `*` if one of its ticks ran with other controls than the tick before, so a change that's undone before the next tick leaves none. The storm's first tick never gives one.
 - The logbook opens at its newest column, or from a morning report at that day's last, and closes to where it was opened. Up and down go as far as they can when there are fewer than twelve columns that way.

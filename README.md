@@ -54,35 +54,34 @@ Press Enter and Space to play each of the other four days, and then Enter for th
     Worst was 103, too hot for 5.8 hours. Try turning its valve down.
 
 ## What's proved
-`stet prove` proves these rules about what the game works out and records. The storm passes in ticks of six minutes, and residents, the thermostat and the records go by the temperatures as each tick begins.
+`stet prove` proves these rules. The storm passes in ticks of six minutes, and residents, the thermostat and the records go by the temperatures as each tick begins.
 
-- **Residents.** What they do depends only on their habits, how they were before and their own room's temperature. Nobody complains in a comfortable room, or keeps a window open in a cold one, though the plan can show it open for one tick more. Each opens the window just at their own limit, which is from 24.5° to 26°. Nobody complains twice without two hours of discomfort in between, or bears six hours in a row in silence.
-- **The boiler.** Its fire and its oil depend only on the temperature at the thermostat. It's flat out at 20° or less, off at 22° or more, and turns down steadily in between.
-- **Valves.** A shut radiator gets no water, and turning one valve down never lessens another radiator's flow. Even one notch gives more to every open radiator beyond that valve, or if there's none, to the last open one before it. The proof doesn't say how much, and it can be too little to show on the plan.
-- **Heat.** Each tick's new temperatures come from the heat model, which is given that tick's fire, flows, windows, doors and weather. By two of its formulas, a radiator with no flow gives no heat, and the burner passes 75% to 100% of its oil's heat to water that's between 0° and 100°.
-- **Records.** Each complaint, and each tick below 18°, above 24° or with the window open, is recorded once, against its own room. The complaint total is exactly the sum of the rooms', for each day and for the storm. The pump's oil is charged for the speed that it's running at, and a faster pump costs more. The heat that the model says the relief valve threw away is recorded once, as oil.
-- **Reports.** There's one for each 24 hours, which holds just what happened in them, and no later tick rewrites it. The days add up to the storm exactly, in oil, in the relief valve's losses, and in each room's hours and complaints.
-- **The logbook.** There's a column for each two hours, from their first tick on, and no tick rewrites a complete one. A day's columns add up to its report, or to the day so far, in oil and in each room's hours and complaints, however often you've gone back. A cell is outside 18° to 24° just when that room had uncomfortable time in it. Opening the logbook, moving in it, being offered to go back and closing it change nothing in the storm.
-- **Going back.** The building, its residents and its records are exactly as they were when that column began, apart from the controls. Earlier columns and news are kept, and the rest go. The game is paused on the floor plan, with the same pace, selected place and last tries.
-- **Declining to quit.** Opening the question and closing it leaves the whole game as it was, on the same page.
-- **Advice.** It picks the room with the most uncomfortable hours, or the lower number in a tie, and none if nobody was uncomfortable. It gives that room's cold hours or its hot hours, whichever are more. It never says to open that room's valve if it's wide open, or to turn it down if it's shut or the room was too cold. Nothing proves that it helps.
-- **The clock.** A tick does nothing while the game is paused or a page is open, and otherwise moves the storm on until it's over. Each morning pauses the game and opens the report on the day just ended. No tick moves a valve, the pump or the thermostat.
-- **Colors.** The color for a temperature is blue below 18°, green up to 22°, green or yellow up to 24°, and orange or red above that.
+- **Residents** react only to their own room's temperature. Nobody complains in a comfortable room, or keeps a window open in a cold one, though the plan can show it open for one tick more. Each opens the window just at their own limit, from 24.5° to 26°. A complaint takes at least two hours of discomfort, and nobody bears six in a row in silence.
+- **The boiler** reacts only to its thermostat. It's flat out at 20° or less, off at 22° or more, and turns down steadily in between.
+- **A valve** that's shut passes no water, and turning one down never lessens another radiator's flow. Every open radiator beyond it gains, or if there's none, the last open one before it. How much isn't proved, and it can be too little to show on the plan.
+- **The heat model** sets each tick's temperatures from that tick's fire, flows, windows, doors and weather. By two of its formulas, a radiator with no flow gives no heat, and the burner passes 75% to 100% of its oil's heat to water that's between 0° and 100°.
+- **The records** count each complaint, and each tick that's cold, hot or has the window open, once and against its own room. The complaint total is exactly the sum of the rooms'. The pump's oil goes by its speed, and the model's loss to the relief valve is recorded once.
+- **A report** holds just what happened in its 24 hours, and no later tick rewrites it. The days add up to the storm exactly.
+- **The logbook's** columns add up to their day's oil, hours and complaints, however often you've gone back, and no tick rewrites a complete one. A cell is outside 18° to 24° just when its room had uncomfortable time. Reading the logbook changes nothing in the storm.
+- **Going back** restores the building exactly, apart from the controls, and keeps just the earlier columns and news. It leaves the game paused on the floor plan, with the same pace, selected place and last tries.
+- **Declining to quit** leaves the whole game as it was.
+- **The advice** picks the room with the most uncomfortable hours, if there is one, or the lower number in a tie. It gives that room's cold or hot hours, whichever are more, and never says to turn its valve past a stop or the wrong way. Nothing proves that it helps.
+- **The clock** stands still while the game is paused or a page is open, and never moves a control. Each morning pauses the game and opens the report on the day just ended.
+- **A temperature's color** is blue below 18°, green up to 22°, green or yellow up to 24°, and orange or red above that.
 
-The proofs are about ticks that pass the checks that the game makes as it runs. It checks for overflow and bad indexes, that each temperature and loss of heat is a finite number, that the relief valve's loss in a tick is between nothing and the burner's oil, and that no tick goes past the storm's end.
+The proofs cover ticks that pass the game's own checks as it runs. Those catch overflow, a bad index, a temperature or loss of heat that isn't finite, a loss below nothing or above the burner's oil, and a tick past the storm's end.
 
 ## What's only tested
 `stet test --scripts` tests the rest.
 
-- **What the proofs take on trust.** They rely on the rounding of a temperature to tenths, on the weather, and on the amount of oil for each fire, pump speed and loss of heat.
-- **Flows.** Turning a valve down gives its own radiator less, and the pump moves less in all, though rounding can hide the fall in the pump's total from room 107 on. The pressures round the loop add up, near rooms get more than far ones when every valve is open, and a faster pump gives every open radiator more.
-- **The rest of the heat model,** including how it uses the two proved formulas. The building's heat is accounted for, to within rounding. The fire heats only the water, which stays between 0° and 95°, and a flow, a window or a door acts only where it is. The relief valve loses just the heat that would take the water past 95°.
-- **Residents' other habits.** The tests cover when they shut a window, when they prop or close a door, and how a comfortable spell puts a complaint off.
-- **The challenge.** With the controls as they start, open windows make the far rooms colder. No fixed choice of pump speed and thermostat can do the valves' job, and an attentive caretaker can keep everyone comfortable.
-- **The logbook's marks.** A cell has the farthest temperature of all its ticks, of which the proof covers just the choice between two. An `o`, and the `*` for changed controls, appear when they should.
-- **Trying again.** After going back, the storm, its logbook and its news go on as in a game that went straight through. The last try is the right finish of that day or storm.
-- **Every key.** None but Ctrl-C ends the game or discards any of it without a question first, unless the window is too small, and other keys do nothing behind "Quit?". The clock keeps its pace, and stops while the window is too small.
-- **Everything on the screen.** That includes the floor plan and its `!!` marks, the news, the logbook's cells, each report's figures, totals and row colors, the relief valve's line, and the summary's verdict and advice. Flow bars stand out in every color. Cold, cool, comfortable and hot rooms can be told apart, even with only 16 colors.
+- The proofs trust the rounding of temperatures to tenths, the weather, and the amount of oil for each fire, pump speed and loss of heat.
+- Turning a valve down gives its own radiator less, and the pump moves less in all, though rounding can hide the fall in the pump's total from room 107 on. The pressures round the loop add up, near rooms get more when every valve is open, and a faster pump gives every open radiator more.
+- Tests cover the rest of the heat model, and how it uses the two proved formulas. All heat is accounted for, to within rounding, and the fire, a flow, a window or a door acts only where it is. The water stays between 0° and 95°, and the relief valve loses just the excess.
+- Tests cover when residents shut windows and use their doors, and how comfort puts a complaint off.
+- With the controls as they start, open windows make the far rooms colder. No fixed choice of pump and thermostat can do the valves' job, and an attentive caretaker can keep everyone comfortable.
+- A logbook cell has the farthest temperature of all its ticks, and the right marks. After going back, the storm goes on as if it had been played straight through, and "Last try" is the right one.
+- Tests cover what each key does. None but Ctrl-C discards anything without a question, unless the window is too small, and stray keys do nothing behind "Quit?". The clock keeps its pace, and stops while the window is too small.
+- Tests cover all that reaches the screen, including the plan, the news, the logbook, the reports, the verdict and the advice. The colors can be told apart, even on a terminal with only 16.
 
 ## The code
 All of these are in src/.
